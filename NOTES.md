@@ -1,0 +1,20 @@
+# Notes
+
+## Open questions about the spec
+- **What is "the weight of their sheet material"?** It's taken as grams per square metre, and arms
+  and tags are cut from the same sheet. Strings have a weight too, which has a default.
+- **Where does a parent's name go?** On a tag of its own, with its children hanging below it.
+- **Which two holes does the top string have?** A ring for the ceiling hook is cut with the other
+  parts, so that this string has two holes like the rest. The hook's opening has no number.
+- **What is "compact"?** The shortest diagonal of the space that the turning mobile needs, which
+  keeps it from being either very wide or very long.
+- **Can a name have two parents?** No. A couple shares a tag, or the tree is written as a pedigree,
+  with a person's parents below them.
+
+## Rules that must always hold
+1. Every arm hangs level: its pivot is over the centre of weight of the arm and all that's below it.
+2. However the branches turn, no part touches another part, or another part's string.
+3. Every name gets exactly one tag, and it hangs below its parent's tag.
+4. Each string number is on exactly two holes, on two different parts.
+5. Every part can be cut and used: its holes and its lettering are inside its outline.
+6. The assembly diagram and the outlines show the same mobile.
