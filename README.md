@@ -1,0 +1,3 @@
+# mobile
+
+Turns a family tree or other hierarchy into a hanging mobile.

@@ -1,0 +1,61 @@
+// Reads a hierarchy from an outline, which has a name on each line, indented below its parent.
+import unicode
+
+// The caption is a smaller line below the name, such as a person's dates. It may be empty.
+pub data Label { name: Text, caption: Text = "" }
+
+// `parent` is the position of an earlier member, or none for a name at the top.
+pub data Member { label: Label, parent: Size? }
+
+pub table Problem | message: Str {
+  not_utf8        | "the text isn't UTF-8"
+  control_char    | "there's a control character"
+  no_name         | "there's a caption but no name"
+  bad_indent      | "the indentation doesn't line up with any name that it could be listed beside"
+}
+
+pub type OutlineError = empty | bad_line(number: Int, problem: Problem)
+
+// A member that later lines may still be listed below or beside.
+data Ancestor { indent: Text, member: Size }
+
+// Returns the members in the order of their lines.
+pub fn parse(outline: [u8]) -> List<Member> {
+  var members = List<Member>(), ancestors = List<Ancestor>(), number = 0
+  for bytes in (outline.strip_prefix("\u{feff}") else outline).split('\n') {
+    number += 1
+    line = bytes.utf8() else fail OutlineError.bad_line(number, :not_utf8)
+    if unicode.trim(line).is_empty() { continue }
+
+    (indent, rest) = unicode.split_prefix_where(line, c => c.is_space())
+    label = parse_label(rest) catch problem { fail OutlineError.bad_line(number, problem) }
+    depth = depth_of(indent, ancestors) else fail OutlineError.bad_line(number, :bad_indent)
+    ancestors.truncate(depth)
+    members.push(Member { label, parent: ancestors.last()?.member })
+    ancestors.push(Ancestor { indent, member: members.size - 1 })
+  }
+
+  if members.is_empty() { fail OutlineError.empty }
+  members
+}
+
+// Indents are compared as text, so a tab is never taken for some number of spaces.
+fn depth_of(indent: Str, ancestors: [Ancestor]) -> Size? {
+  latest = ancestors.last() else return 0
+  if indent != latest.indent and indent.starts_with(latest.indent) { return ancestors.size }
+  ancestors.find_where(ancestor => ancestor.indent == indent)
+}
+
+fn parse_label(line: Str) -> Label {
+  text = unicode.trim(line)
+  for c in text.chars {
+    if c != '\t' and unicode.category(c) is :control { fail Problem.control_char }
+  }
+
+  (name, caption) = text.cut('|')
+  label = Label { name: single_spaced(name), caption: single_spaced(caption else "") }
+  if label.name.is_empty() { fail Problem.no_name }
+  label
+}
+
+fn single_spaced(text: Str) -> Text { unicode.words(text).join(" ") }

@@ -1,0 +1,39 @@
+fn parents(outline: Str) -> List<Size?> { parse(outline).map(member => member.parent) }
+
+test "a name's parent is the nearest one above it with less indentation" {
+  expect parents("a\n  b\n    c\n  d\ne\n\tf") == [none, 0, 1, 0, none, 4]
+  expect parents("  a\n    b\n  c") == [none, 0, none]
+}
+
+test "blank lines, CR LF, a byte-order mark and no-break spaces are understood" {
+  expect parse("\u{feff}a\r\n \r\n\u{a0}b\r\n") == parse("a\n b")
+}
+
+test "a bar starts a caption" {
+  expect parse("Ada \t King|  1815 | 1852 ")[0].label
+    == Label { name: "Ada King", caption: "1815 | 1852" }
+}
+
+test "two people may have the same name" { expect parents("Jo\n Jo\n Jo") == [none, 0, 0] }
+
+test "a mistake is reported with its line" {
+  expect parse(" \n") fails :empty
+  expect parse("a\n    b\n\n  c") fails :bad_line(4, :bad_indent)
+  expect parse("a\n\tb\n  c") fails :bad_line(3, :bad_indent)
+  expect parse(" a\nb") fails :bad_line(2, :bad_indent)
+  expect parse("a\n | 1900") fails :bad_line(2, :no_name)
+  expect parse("a\rb") fails :bad_line(1, :control_char)
+  expect parse([0x61, 0x0a, 0xff]) fails :bad_line(2, :not_utf8)
+}
+
+test "any tree that's written as an outline is read back" (steps_up: List<u8>) {
+  var outline = "root\n", expected: List<Size?> = [none], path: List<Size> = [0]
+  for steps in steps_up {
+    path.truncate(max(path.size - Int(steps) % 4, 0))
+    outline.add("{"  ".repeat(path.size)}name\n")
+    expected.push(path.last())
+    path.push(expected.size - 1)
+  }
+
+  expect parents(outline) == expected
+}
