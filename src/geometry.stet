@@ -1,0 +1,46 @@
+// Lengths are whole hundredths of a millimetre, so an outline is exactly what was weighed.
+pub const mm = 100
+
+// y grows downward, as it does in an SVG.
+pub data Point { x: Int, y: Int }
+
+pub fn Point.plus(self, other: Point) -> Point { Point { x: @x + other.x, y: @y + other.y } }
+
+pub const hole_radius = 1 * mm
+pub const hole_area = 31_416  // pi times the square of hole_radius
+
+// The sines of 0 to 90 degrees in eight steps, in ten-thousandths.
+const sines = [0, 1951, 3827, 5556, 7071, 8315, 9239, 9808, 10_000]
+
+// Returns points from (0, radius) to (radius, 0).
+pub fn quarter_circle(radius: Int) -> List<Point> {
+  List.filled_by(9, i => Point { x: radius * sines[i] / 10_000, y: radius * sines[8 - i] / 10_000 })
+}
+
+// Returns a clockwise outline, with the middle of its top edge at (0, 0).
+pub fn rounded_rectangle(half_width: Int, height: Int, radius: Int) -> List<Point> {
+  corner = quarter_circle(radius)
+  inner = half_width - radius
+  right = corner.map(p => Point { x: inner + p.x, y: radius - p.y })
+    + corner.reversed().map(p => Point { x: inner + p.x, y: height - radius + p.y })
+  var outline = right + right.reversed().map(p => Point { x: -p.x, y: p.y })
+  outline.dedup()
+  outline
+}
+
+// Returns the area inside a clockwise outline.
+pub fn area(outline: [Point]) -> Int {
+  var doubled = 0
+  for i, point in outline {
+    next = outline[(i + 1) % outline.size]
+    doubled += (point.x - next.x) * (point.y + next.y)
+  }
+
+  doubled / 2
+}
+
+expect area(rounded_rectangle(20, 30, 0)) == 1200
+
+test "a rectangle that's all corners is nearly a circle" {
+  expect 3_100_000 < area(rounded_rectangle(1000, 2000, 1000)) < 3_141_593
+}

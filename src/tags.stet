@@ -1,0 +1,50 @@
+// Sizes the name tags, and the ring that the mobile hangs from.
+import ./geometry { Point, mm }
+import ./hierarchy { Label }
+import ./lettering
+
+// A line of text that's centred on its tag.
+pub data Line { text: Text, baseline: Int, size: Int }
+
+// A flat shape that's the same on its left and right, so it hangs straight from a hole on its
+// centre line. The middle of its top edge is at (0, 0). Its height is a whole number of
+// millimetres.
+pub data Tag { half_width: Int, height: Int, corner_radius: Int, lines: List<Line> }
+
+// From a tag's top or bottom edge to the centre of the hole there.
+pub const hole_inset = 4 * mm
+
+const hole_margin = 7 * mm  // This is kept free of lettering, for a hole and its number.
+const margin = 4 * mm
+const least_half_width = 12 * mm
+const line_limit_in_ems = 7
+
+pub const ring = Tag { half_width: 15 * mm, height: 30 * mm, corner_radius: 15 * mm, lines: [] }
+
+// The opening in the ring for a ceiling hook.
+pub const hook_centre = Point { x: 0, y: 12 * mm }
+pub const hook_radius = 7 * mm
+
+pub fn for_label(label: Label, text_size: Int, has_lower_hole: Bool) -> Tag {
+  var lines = List<Line>(), top = hole_margin, widest = 0
+  for (text, size) in [(label.name, text_size), (label.caption, text_size * 5 / 8)] {
+    for line in lettering.wrap(text, size, line_limit_in_ems * text_size) {
+      widest = max(widest, lettering.width(line, size))
+      lines.push(Line { text: line, baseline: top + size * 9 / 10, size })
+      top += size * 6 / 5
+    }
+  }
+
+  Tag {
+    half_width: max((widest / 2 + margin).round_up(mm), least_half_width),
+    height: (top + if has_lower_hole { hole_margin } else { margin }).round_up(mm),
+    corner_radius: 5 * mm,
+    lines,
+  }
+}
+
+pub fn Tag.outline(self) -> List<Point> {
+  geometry.rounded_rectangle(@half_width, @height, @corner_radius)
+}
+
+pub fn Tag.lower_hole(self) -> Point { Point { x: 0, y: @height - hole_inset } }
