@@ -1,0 +1,158 @@
+// Shapes and balances an arm, which is an arched bar with a boss on top for its pivot hole.
+//
+// The shape is chosen so that the pivot can be worked out in one go. The bar doesn't depend on the
+// pivot, and the boss has the same weight on each side of it, so it doesn't tip the arm. The arch
+// and the boss keep the pivot above the holes that it carries, so a nudged arm swings back.
+import ./balance { Load, Materials, Weight }
+import ./geometry { Point, mm }
+
+// x is 0 at the arm's first hole, and `span` at its last. No part of the arm is above y = 0.
+pub data Bar { span: Int }
+
+pub data Arm { bar: Bar, pivot: Int, weight: Weight }
+
+// The boss's right half, as heights above the bar's top edge.
+const boss = [
+  (0, 800),
+  (100, 788),
+  (200, 750),
+  (290, 690),
+  (370, 605),
+  (430, 500),
+  (480, 370),
+  (540, 240),
+  (620, 125),
+  (740, 40),
+  (900, 0),
+].map(((x, y)) => Point { x, y })
+
+const boss_height = 8 * mm
+const boss_half_width = 9 * mm
+
+// Returns twice the area between y = 0 and a line that runs from left to right.
+fn doubled_area_under(line: [Point]) -> Int {
+  var total = 0
+  for i in 1..line.size {
+    total += (line[i].x - line[i - 1].x) * (line[i].y + line[i - 1].y)
+  }
+
+  total
+}
+
+const boss_area = doubled_area_under(boss)
+
+pub fn Bar.middle(self) -> Int { @span / 2 }
+
+// A longer bar is made deeper, to stay stiff.
+fn Bar.half_depth(self) -> Int { (@span / 80).round_up(mm / 2).clamp(5 * mm, 20 * mm) }
+
+// From the middle to where a round end begins. There's room for the boss over any hole.
+fn Bar.half_length(self) -> Int { @span - @middle() + boss_half_width }
+
+// The height of the centre line, which is a parabola that falls by a tenth of the bar's length.
+fn Bar.centre_line(self, x: Int) -> Int {
+  across = i128(x - @middle())
+  boss_height + @half_depth() + Int(across * across / (5 * @half_length()))
+}
+
+pub fn Bar.area(self) -> Int {
+  ends = 2 * doubled_area_under(geometry.quarter_circle(@half_depth()))
+  4 * @half_length() * @half_depth() + ends
+}
+
+pub fn Bar.height(self) -> Int {
+  @centre_line(@middle() + @half_length() + @half_depth()) + @half_depth()
+}
+
+// Holes are at whole millimetres down the arm, so that the strings are whole millimetres long.
+pub fn Bar.hole(self, x: Int) -> Point {
+  Point { x, y: (@centre_line(x) + @half_depth() - 4 * mm).round_up(mm) }
+}
+
+pub fn Arm.pivot_hole(self) -> Point {
+  Point { x: @pivot, y: (@bar.centre_line(@pivot) - @bar.half_depth() - 9 * mm / 2).round_up(mm) }
+}
+
+// How far the arm reaches from its pivot.
+pub fn Arm.radius(self) -> Int {
+  (@pivot - @bar.middle()).abs() + @bar.half_length() + @bar.half_depth()
+}
+
+// How hard the loads and the bar, less what's cut out for its holes, tip the arm about its pivot.
+spec fn tipping(arm: Arm, loads: [Load], sheet: Int) -> Int {
+  loads.sum(load => (load.weight - sheet * geometry.hole_area) * (load.x - arm.pivot))
+    + sheet * arm.bar.area() * (arm.bar.middle() - arm.pivot)
+}
+
+// Each load is all that hangs from one hole, with its string. The first is at x = 0.
+pub fn carrying(loads: [Load], materials: Materials) -> Arm {
+  // The pivot is within half a unit, or 0.005 mm, of the centre of all the weight.
+  claim 2 * tipping(result, loads, materials.sheet).abs()
+    <= balance.total_weight(loads) + result.weight
+
+  bar = Bar { span: loads[loads.size - 1].x }
+  bar_area = bar.area()
+  hole = materials.hole_weight()
+  at_holes = loads.map(load => Load { x: load.x, weight: load.weight - hole })
+  at_middle = Load { x: bar.middle(), weight: materials.sheet_weight(bar_area) }
+  spec lighter = at_holes
+  pivot = balance.centre(at_holes + [at_middle])
+  proof lightened(loads, lighter, hole, pivot)
+
+  area = bar_area + boss_area - (loads.size + 1) * geometry.hole_area
+  Arm { bar, pivot, weight: materials.sheet_weight(area) }
+}
+
+proof fn lightened(loads: [Load], lighter: [Load], less: Weight, pivot: Int) {
+  require lighter.size == loads.size
+  require every i, load in loads {
+    lighter[i].x == load.x and lighter[i].weight == load.weight - less
+  }
+
+  claim balance.torque(lighter, pivot) == loads.sum(load => (load.weight - less) * (load.x - pivot))
+  claim balance.total_weight(lighter) == balance.total_weight(loads) - loads.size * less
+
+  if loads.size > 0 {
+    lightened(loads[..loads.size - 1], lighter[..loads.size - 1], less, pivot)
+  }
+}
+
+// An upright cut through an arm: how far it goes above and below the centre line at x.
+data Section { x: Int, above: Int, below: Int }
+
+// Returns the sections at which the outline bends, from left to right.
+fn Arm.sections(self) -> List<Section> {
+  depth = @bar.half_depth()
+  left = @bar.middle() - @bar.half_length()
+  right = @bar.middle() + @bar.half_length()
+  var sections = List<Section>()
+  for p in geometry.quarter_circle(depth) {
+    for x in [left - p.x, right + p.x] { sections.push(Section { x, above: p.y, below: p.y }) }
+  }
+
+  for p in boss {
+    for x in [@pivot - p.x, @pivot + p.x] {
+      sections.push(Section { x, above: depth + p.y, below: depth })
+    }
+  }
+
+  // Straight lines of this length stay within one unit of the parabola.
+  step = (20 * @bar.half_length()).isqrt()
+  for x in left..right by step {
+    if (x - @pivot).abs() > boss_half_width {
+      sections.push(Section { x, above: depth, below: depth })
+    }
+  }
+
+  sections.sort_by(section => section.x)
+  sections.dedup()
+  sections
+}
+
+// Both edges bend at the same sections, so arching the bar moves no weight sideways.
+pub fn Arm.outline(self) -> List<Point> {
+  sections = @sections()
+  top = sections.map(s => Point { x: s.x, y: @bar.centre_line(s.x) - s.above })
+  bottom = sections.map(s => Point { x: s.x, y: @bar.centre_line(s.x) + s.below })
+  top + bottom[1..bottom.size - 1].reversed()
+}
