@@ -1,0 +1,93 @@
+// The space that a branch sweeps out as it turns on its string, and all its own branches turn on
+// theirs. It's a stack of discs around the string, one for each layer of height.
+import ./geometry { mm }
+
+pub const layer_height = 5 * mm
+
+// The radius of each disc, from the top down. It's 0 where there's only the string.
+pub data Sweep { radii: List<Int> = [] }
+
+pub fn layers_in(height: Int) -> Size { height.ceil_div(layer_height) }
+
+// The sweep of one part. It takes in the gap below the part too, so parts that have no layer in
+// common are at least that far apart.
+pub fn of_part(radius: Int, height: Int, gap: Int) -> Sweep {
+  claim result.radii.size * layer_height >= height + gap
+  claim every disc in result.radii { disc == radius }
+
+  Sweep { radii: List.filled(layers_in(height + gap), radius) }
+}
+
+pub fn Sweep.width(self) -> Int { 2 * (@radii.max() else 0) }
+
+pub fn Sweep.height(self) -> Int { @radii.size * layer_height }
+
+// The same branch on a string that's longer by this many layers.
+pub fn Sweep.lowered(self, layers: Size) -> Sweep {
+  Sweep { radii: List.filled(layers, 0) + @radii }
+}
+
+// Whether `outer` takes in all of `inner`, if that starts at the layer `first` and its string is
+// `offset` from outer's.
+pub spec fn covers(outer: Sweep, inner: Sweep, first: Int, offset: Int) -> Bool {
+  0 <= first
+    and first + inner.radii.size <= outer.radii.size
+    and every layer, radius in inner.radii { outer.radii[first + layer] >= offset + radius }
+}
+
+pub fn Sweep.cover(edit self, inner: Sweep, first: Size, offset: Int) {
+  claim covers(self, inner, first, offset)
+  claim covers(self, old self, 0, 0)
+
+  @radii.grow_to(first + inner.radii.size, 0)
+  for layer, radius in inner.radii {
+    @radii[first + layer] = max(@radii[first + layer], offset + radius)
+  }
+}
+
+// Whether two branches that start at the same height, with their strings `distance` apart, always
+// have `gap` between them.
+pub spec fn are_apart(a: Sweep, b: Sweep, distance: Int, gap: Int) -> Bool {
+  every layer in 0..min(a.radii.size, b.radii.size) {
+    a.radii[layer] + gap + b.radii[layer] <= distance
+  }
+}
+
+fn least_distance(a: Sweep, b: Sweep) -> Int {
+  claim are_apart(a, b, result, 0)
+
+  var distance = 0
+  for layer in 0..min(a.radii.size, b.radii.size) {
+    distance = max(distance, a.radii[layer] + b.radii[layer])
+  }
+
+  distance
+}
+
+// Hangs the branches from left to right, as closely as they can turn. Returns where each one's
+// string is, starting from 0.
+pub fn space_out(row: [Sweep], gap: Int) -> List<Int> {
+  claim result.size == row.size
+  claim every right in 0..row.size {
+    every left in 0..right {
+      are_apart(row[left], row[right], result[right] - result[left], gap)
+    }
+  }
+
+  var places = List<Int>(), taken = Sweep {}
+  for at, sweep in row {
+    invariant places.size == at
+    invariant every left in 0..at { covers(taken, row[left], 0, places[left] + gap) }
+    invariant every right in 0..at {
+      every left in 0..right {
+        are_apart(row[left], row[right], places[right] - places[left], gap)
+      }
+    }
+
+    x = least_distance(taken, sweep)
+    places.push(x)
+    taken.cover(sweep, 0, x + gap)
+  }
+
+  places
+}
