@@ -1,0 +1,63 @@
+// Lists the pieces that a hierarchy needs, and what hangs from what.
+import ./hierarchy { Label, Member }
+
+pub type Kind = ring | tag(Label) | arm
+
+// `parent` is the position of an earlier piece. Only the ring, which comes first, has none.
+pub data Piece { kind: Kind, parent: Size? }
+
+// The labels of the pieces that are tags.
+pub spec fn labels(kinds: [Kind]) -> [Label] {
+  last = kinds.last() else return []
+  labels(kinds[..kinds.size - 1]) + if last is :tag(label) { [label] } else { [] }
+}
+
+// An only child hangs straight from its parent's tag, and two or more hang from an arm below it.
+// The names at the top hang from the ring in the same way.
+pub fn for_hierarchy(members: [Member]) -> List<Piece> {
+  claim labels(result.map(piece => piece.kind)) == members.map(member => member.label)
+
+  var child_counts = List.filled(members.size, 0), top_count = 0
+  for member in members {
+    if member.parent is some(parent) { child_counts[parent] += 1 } else { top_count += 1 }
+  }
+
+  var pieces: List<Piece> = [Piece { kind: :ring, parent: none }]
+  top_carrier = add_carrier(edit pieces, top_count)
+  var carriers = List<Size>()
+  for at, member in members {
+    invariant labels(pieces.map(piece => piece.kind)) == members[..at].map(each => each.label)
+
+    carrier = if member.parent is some(parent) { carriers[parent] } else { top_carrier }
+    add(edit pieces, :tag(member.label), carrier)
+    carriers.push(add_carrier(edit pieces, child_counts[at]))
+  }
+
+  pieces
+}
+
+// Returns the piece that the last piece's children hang from, and adds an arm if they need one.
+fn add_carrier(edit pieces: List<Piece>, child_count: Int) -> Size {
+  claim labels(pieces.map(piece => piece.kind)) == labels((old pieces).map(piece => piece.kind))
+
+  if child_count >= 2 { add(edit pieces, :arm, pieces.size - 1) }
+  pieces.size - 1
+}
+
+fn add(edit pieces: List<Piece>, kind: Kind, parent: Size) {
+  claim labels(pieces.map(piece => piece.kind))
+    == labels((old pieces).map(piece => piece.kind)) + labels([kind])
+
+  pieces.push(Piece { kind, parent })
+}
+
+fn listed(outline: Str) -> List<Text> {
+  for_hierarchy(hierarchy.parse(outline)).map(piece => match piece.kind {
+    :ring => "ring"
+    :tag(label) => "{label.name} on {piece.parent else -1}"
+    :arm => "arm on {piece.parent else -1}"
+  })
+}
+
+expect listed("a\n b\n  c\n d") == ["ring", "a on 0", "arm on 1", "b on 2", "c on 3", "d on 2"]
+expect listed("a\nb") == ["ring", "arm on 0", "a on 1", "b on 1"]
