@@ -47,4 +47,6 @@ pub fn Tag.outline(self) -> List<Point> {
   geometry.rounded_rectangle(@half_width, @height, @corner_radius)
 }
 
+pub fn Tag.area(self) -> Int { geometry.area(@outline()) }
+
 pub fn Tag.lower_hole(self) -> Point { Point { x: 0, y: @height - hole_inset } }

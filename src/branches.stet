@@ -1,0 +1,104 @@
+// Hangs finished branches from a tag or an arm, which makes a larger branch.
+import ./arms { Arm, Bar }
+import ./balance { Load, Materials, Weight }
+import ./geometry { Point, mm }
+import ./sweeps { Sweep }
+import ./tags { Tag }
+
+// `gap` is the least room between any two things that turn.
+pub data Settings { materials: Materials, text_size: Int, gap: Int }
+
+pub type Shape = tag(Tag) | arm(Arm)
+
+pub fn Shape.outline(self) -> List<Point> {
+  match self {
+    :tag(tag) => tag.outline()
+    :arm(arm) => arm.outline()
+  }
+}
+
+// The hole that the shape hangs by.
+pub fn Shape.top_hole(self) -> Point {
+  match self {
+    :tag(_) => Point { x: 0, y: tags.hole_inset }
+    :arm(arm) => arm.pivot_hole()
+  }
+}
+
+// Where a child's string is tied, and its length from that hole to the child's top hole.
+pub data Tie { hole: Point, length: Int }
+
+// A part with all that hangs below it. There's a tie for each child, in the children's order.
+pub data Branch { shape: Shape, ties: List<Tie>, sweep: Sweep, weight: Weight }
+
+// A child's place in the row below an arm. `drop` is how many layers lower it hangs than it has to.
+pub data Slot { child: Size, drop: Size }
+
+const room_for_knots = 15 * mm
+
+// The highest layer at which a child can start, below a part of this height.
+fn first_layer_below(height: Int, settings: Settings) -> Size {
+  sweeps.layers_in(height + max(room_for_knots, settings.gap))
+}
+
+fn Branch.tied_to(self, hole: Point, first_layer: Size) -> Tie {
+  Tie { hole, length: first_layer * sweeps.layer_height + @shape.top_hole().y - hole.y }
+}
+
+fn Branch.weight_on(self, tie: Tie, materials: Materials) -> Weight {
+  @weight + materials.string_weight(tie.length)
+}
+
+pub fn from_tag(tag: Tag, child: read Branch?, settings: Settings) -> Branch {
+  materials = settings.materials
+  var branch = Branch {
+    shape: :tag(tag),
+    ties: [],
+    sweep: sweeps.of_part(tag.half_width, tag.height, settings.gap),
+    weight: materials.sheet_weight(tag.area()) - materials.hole_weight(),
+  }
+
+  if child is some(below) {
+    first_layer = first_layer_below(tag.height, settings)
+    tie = below.tied_to(tag.lower_hole(), first_layer)
+    branch.ties.push(tie)
+    branch.sweep.cover(below.sweep, first_layer, 0)
+    branch.weight += below.weight_on(tie, materials) - materials.hole_weight()
+  }
+
+  branch
+}
+
+// `row` has a slot for each child, from left to right.
+pub fn from_arm(children: [Branch], row: [Slot], settings: Settings) -> Branch {
+  lowered = row.map(slot => children[slot.child].sweep.lowered(slot.drop))
+  places = sweeps.space_out(lowered, settings.gap)
+  bar = Bar { span: places[places.size - 1] }
+  first_layer = first_layer_below(bar.height(), settings)
+
+  var ties = List<Tie?>.filled(children.size, none), loads = List<Load>()
+  for at, slot in row {
+    child = children[slot.child]
+    tie = child.tied_to(bar.hole(places[at]), first_layer + slot.drop)
+    ties[slot.child] = tie
+    loads.push(Load { x: places[at], weight: child.weight_on(tie, settings.materials) })
+  }
+
+  arm = arms.carrying(loads, settings.materials)
+  var sweep = sweeps.of_part(arm.radius(), bar.height(), settings.gap)
+  for at, child_sweep in lowered {
+    sweep.cover(child_sweep, first_layer, (places[at] - arm.pivot).abs())
+  }
+
+  Branch {
+    shape: :arm(arm),
+    ties: ties.map(tie => tie else panic("every child has a slot")),
+    sweep,
+    weight: arm.weight + loads.sum(load => load.weight),
+  }
+}
+
+// The children in their own order, on the shortest strings.
+pub fn level_row(child_count: Size) -> List<Slot> {
+  List.filled_by(child_count, child => Slot { child, drop: 0 })
+}

@@ -1,0 +1,30 @@
+import ./balance { gram }
+
+const settings = Settings {
+  materials: Materials { sheet: 1000, string: 0 },
+  text_size: 0,
+  gap: 10 * mm,
+}
+
+// 40 mm by 25 mm, so it weighs a gram before it's drilled.
+const card = Tag { half_width: 20 * mm, height: 25 * mm, corner_radius: 0, lines: [] }
+
+test "a tag carries its only child on a string from its lower hole" {
+  leaf = from_tag(card, none, settings)
+  heavy_string = Settings { ..settings, materials: Materials { sheet: 1000, string: 1000 } }
+  pair = from_tag(card, leaf, heavy_string)
+  expect pair.ties == [Tie { hole: Point { x: 0, y: 21 * mm }, length: 23 * mm }]
+  expect pair.weight == 2 * gram + 23 * gram / 1000 - 3 * settings.materials.hole_weight()
+}
+
+test "a row's order and drops decide where each child is tied" {
+  leaves = List.filled(2, from_tag(card, none, settings))
+  level = from_arm(leaves, level_row(2), settings)
+  expect level.ties.map(tie => tie.hole.x) == [0, 50 * mm]
+  expect level.sweep.width() == 90 * mm
+
+  staggered = from_arm(leaves, [Slot { child: 1, drop: 7 }, Slot { child: 0, drop: 0 }], settings)
+  expect staggered.ties.map(tie => tie.hole.x) == [30 * mm, 0]
+  expect staggered.ties[1].length == staggered.ties[0].length + 35 * mm
+  expect staggered.sweep.width() == 70 * mm
+}
