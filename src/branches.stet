@@ -55,7 +55,7 @@ pub fn from_tag(tag: Tag, child: read Branch?, settings: Settings) -> Branch {
     shape: :tag(tag),
     ties: [],
     sweep: sweeps.of_part(tag.half_width, tag.height, settings.gap),
-    weight: materials.sheet_weight(tag.area()) - materials.hole_weight(),
+    weight: materials.sheet_weight(tag.area()),
   }
 
   if child is some(below) {

@@ -6,8 +6,10 @@ pub data Point { x: Int, y: Int }
 
 pub fn Point.plus(self, other: Point) -> Point { Point { x: @x + other.x, y: @y + other.y } }
 
+pub fn circle_area(radius: Int) -> Int { radius * radius * 31_416 / 10_000 }
+
 pub const hole_radius = 1 * mm
-pub const hole_area = 31_416  // pi times the square of hole_radius
+pub const hole_area = circle_area(hole_radius)
 
 // The sines of 0 to 90 degrees in eight steps, in ten-thousandths.
 const sines = [0, 1951, 3827, 5556, 7071, 8315, 9239, 9808, 10_000]
@@ -25,6 +27,7 @@ pub fn rounded_rectangle(half_width: Int, height: Int, radius: Int) -> List<Poin
     + corner.reversed().map(p => Point { x: inner + p.x, y: height - radius + p.y })
   var outline = right + right.reversed().map(p => Point { x: -p.x, y: p.y })
   outline.dedup()
+  if inner == 0 { _ = outline.pop() }  // With no top edge, the last point repeats the first.
   outline
 }
 

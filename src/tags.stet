@@ -9,7 +9,16 @@ pub data Line { text: Text, baseline: Int, size: Int }
 // A flat shape that's the same on its left and right, so it hangs straight from a hole on its
 // centre line. The middle of its top edge is at (0, 0). Its height is a whole number of
 // millimetres.
-pub data Tag { half_width: Int, height: Int, corner_radius: Int, lines: List<Line> }
+pub data Tag {
+  half_width: Int,
+  height: Int,
+  corner_radius: Int,
+  lines: List<Line>,
+  opening: Opening? = none,
+}
+
+// A round opening on the centre line, for a ceiling hook. It takes the place of the top hole.
+pub data Opening { y: Int, radius: Int }
 
 // From a tag's top or bottom edge to the centre of the hole there.
 pub const hole_inset = 4 * mm
@@ -19,11 +28,13 @@ const margin = 4 * mm
 const least_half_width = 12 * mm
 const line_limit_in_ems = 7
 
-pub const ring = Tag { half_width: 15 * mm, height: 30 * mm, corner_radius: 15 * mm, lines: [] }
-
-// The opening in the ring for a ceiling hook.
-pub const hook_centre = Point { x: 0, y: 12 * mm }
-pub const hook_radius = 7 * mm
+pub const ring = Tag {
+  half_width: 15 * mm,
+  height: 30 * mm,
+  corner_radius: 15 * mm,
+  lines: [],
+  opening: Opening { y: 12 * mm, radius: 7 * mm },
+}
 
 pub fn for_label(label: Label, text_size: Int, has_lower_hole: Bool) -> Tag {
   var lines = List<Line>(), top = hole_margin, widest = 0
@@ -47,6 +58,9 @@ pub fn Tag.outline(self) -> List<Point> {
   geometry.rounded_rectangle(@half_width, @height, @corner_radius)
 }
 
-pub fn Tag.area(self) -> Int { geometry.area(@outline()) }
+// The area that's left once the opening or the hole that the tag hangs by is cut.
+pub fn Tag.area(self) -> Int {
+  geometry.area(@outline()) - geometry.circle_area(@opening?.radius else geometry.hole_radius)
+}
 
 pub fn Tag.lower_hole(self) -> Point { Point { x: 0, y: @height - hole_inset } }

@@ -1,0 +1,191 @@
+// Judges finished mobiles as their builder would, from the outlines, holes and string lengths
+// alone.
+import ./balance { Materials }
+import ./geometry { Point, mm }
+import ./hierarchy { Label }
+import ./measure
+
+const plywood = Settings {
+  materials: Materials { sheet: 1800, string: 200 },
+  text_size: 8 * mm,
+  gap: 10 * mm,
+}
+
+// A part as it hangs, which is found by following its first hole's number to the other hole that
+// has it. `offset` is how far its string is from its parent's, and `depth` is that of its origin.
+data Hung { outline: List<Point>, hole: Point, parent: Int, offset: Int, depth: Int, length: Int }
+
+fn tie_up(mobile: Mobile) -> List<Hung> {
+  ring = mobile.parts[0].shape.outline()
+  var hung: List<Hung> = [
+    Hung { outline: ring, hole: Point { x: 0, y: 0 }, parent: -1, offset: 0, depth: 0, length: 0 },
+  ]
+
+  for part in mobile.parts[1..] {
+    own = part.holes[0]
+    parent = mobile.parts.find_where(other => other.holes.any(hole => hole.number == own.number))
+      else panic("a part has its own hole")
+    expect parent < hung.size
+    upper = mobile.parts[parent].holes.first_where(hole => hole.number == own.number)
+      else panic("it was just found")
+    length = mobile.cords[own.number - 1].length
+    hung.push(Hung {
+      outline: part.shape.outline(),
+      hole: own.at,
+      parent,
+      offset: upper.at.x - hung[parent].hole.x,
+      depth: hung[parent].depth + upper.at.y + length - own.at.y,
+      length,
+    })
+  }
+
+  hung
+}
+
+fn expect_level(design: Design, hung: [Hung], materials: Materials) {
+  var weights = List.filled(hung.size, 0.0), torques = List.filled(hung.size, 0.0)
+  for at in reverse 1..hung.size {
+    part = hung[at]
+    cut = measure.mass(part.outline, design.mobile.parts[at].holes.map(hole => hole.at))
+    weights[at] += cut.area * F64(materials.sheet)
+    torques[at] += (cut.moment - cut.area * F64(part.hole.x)) * F64(materials.sheet)
+    expect (torques[at] / weights[at]).abs() < 0.51  // This is in hundredths of a millimetre.
+
+    pull = weights[at] + F64(part.length * materials.string) * 100.0
+    weights[part.parent] += pull
+    torques[part.parent] += pull * F64(part.offset)
+  }
+
+  // The ring has one string hole, and an opening 14 mm wide for the hook.
+  ring = measure.mass(hung[0].outline, [Point { x: 0, y: 0 }]).area - 1_539_380.0
+  expect ((weights[0] + ring * F64(materials.sheet)) / F64(Int(design.weight)) - 1.0).abs() < 1e-5
+}
+
+// A part or a string, which reaches `radius` from the string of the part `owner`.
+data Solid { owner: Int, top: Int, bottom: Int, radius: Int }
+
+fn solids(hung: [Hung]) -> List<Solid> {
+  var all = List<Solid>()
+  for owner, part in hung {
+    top = part.depth + (part.outline.map(p => p.y).min() else 0)
+    bottom = part.depth + (part.outline.map(p => p.y).max() else 0)
+    radius = part.outline.map(p => (p.x - part.hole.x).abs()).max() else 0
+    knot = part.depth + part.hole.y
+    all.push(Solid { owner, top, bottom, radius })
+    all.push(Solid { owner, top: knot - part.length, bottom: knot, radius: 0 })
+  }
+
+  all
+}
+
+// The least sideways distance between two solids, with every arm turned to bring them together.
+// Returns none if one of their parts hangs below the other.
+fn closest_approach(hung: [Hung], a: Solid, b: Solid) -> Int? {
+  var left = a.owner, right = b.owner, reach = a.radius + b.radius
+  while hung[left].parent != hung[right].parent {
+    if hung[left].parent < hung[right].parent { swap(edit left, edit right) }
+    reach += hung[left].offset.abs()
+    left = hung[left].parent
+  }
+
+  if left == right { none } else { (hung[left].offset - hung[right].offset).abs() - reach }
+}
+
+fn expect_room_to_turn(design: Design, hung: [Hung], gap: Int) {
+  all = solids(hung)
+  for i, a in all {
+    for b in all[..i] {
+      if a.top >= b.bottom + gap or b.top >= a.bottom + gap { continue }
+      if closest_approach(hung, a, b) is some(distance) {
+        expect distance >= gap
+      } else {
+        // Only a string comes near what's above it: the part that it's tied to, and its neighbours.
+        expect a.radius == 0 or b.radius == 0
+      }
+    }
+
+    var reach = a.radius, at = a.owner
+    while at > 0 {
+      reach += hung[at].offset.abs()
+      at = hung[at].parent
+    }
+
+    expect 2 * reach <= design.width and a.bottom <= design.height
+  }
+}
+
+fn expect_family_kept(members: [Member], mobile: Mobile, hung: [Hung]) {
+  var tag_parts = List<Int>()
+  for at, part in mobile.parts {
+    :tag(label) = part.kind else continue
+    :tag(tag) = part.shape else panic("a name isn't on a tag")
+    member = members[tag_parts.size]
+    expect label == member.label
+    expect tag.lines.map(line => line.text).join(" ") == "{label.name} {label.caption}".trim()
+
+    parent = hung[at].parent
+    holder = if mobile.parts[parent].kind is :arm { hung[parent].parent } else { parent }
+    expect holder == if member.parent is some(index) { tag_parts[index] } else { 0 }
+    tag_parts.push(at)
+  }
+
+  expect tag_parts.size == members.size
+}
+
+fn expect_sound(members: [Member], settings: Settings) {
+  design = for_hierarchy(members, settings)
+  hung = tie_up(design.mobile)
+  expect_level(design, hung, settings.materials)
+  expect_room_to_turn(design, hung, settings.gap)
+  expect_family_kept(members, design.mobile, hung)
+  for at, part in design.mobile.parts {
+    expect part.origin.y == hung[at].depth and hung[at].length % mm == 0
+    for i, hole in part.holes {
+      expect measure.depth_inside(hung[at].outline, hole.at) >= 250.0
+      for other in part.holes[..i] {
+        expect max((hole.at.x - other.at.x).abs(), (hole.at.y - other.at.y).abs()) >= 5 * mm
+      }
+    }
+  }
+}
+
+test "small and lopsided families are sound" {
+  outline = each(
+    "Solo",
+    "a\n b\n  c\n   d",
+    "a\nb\nc",
+    "a\n b\n c\n  d\n  e\n   f\n   g\n    h\n    i\n    j\n k",
+    "a\n b\n {"W".repeat(200)}\n {"tall ".repeat(80)}",
+  )
+  expect_sound(hierarchy.parse(outline), plywood)
+}
+
+table Name | name: Str                    | caption: Str {
+  short    | "Jo"                         | ""
+  dated    | "Mary Shelley"               | "1797-1851"
+  wide     | "Wolfeschlegelsteinhausen"   | ""
+  tall     | "The year we moved upstairs" | "and bought a second laser cutter"
+}
+
+type TextSize = Int where 300 <= it <= 5000
+type Gap = Int where 200 <= it <= 10_000
+
+// Each name goes below one of the few before it, or at the top.
+fn family(names: [(Name, u8)]) -> List<Member> {
+  var members: List<Member> = [Member { label: Label { name: "First" }, parent: none }]
+  for (name, back) in names {
+    label = Label { name: name.name, caption: name.caption }
+    members.push(Member { label, parent: Size.of(members.size - 1 - Int(back) % 8) })
+  }
+
+  members
+}
+
+test "any family is sound, in any material" (
+  names: List<(Name, u8)>,
+  materials: Materials,
+  text_size: TextSize,
+  gap: Gap,
+) {
+  expect_sound(family(names), Settings { materials, text_size, gap })
+}

@@ -1,0 +1,44 @@
+// A finished mobile: its parts, and the numbered strings that join them.
+import ./branches { Shape, Tie }
+import ./geometry { Point }
+import ./pieces { Kind }
+
+// `at` is in the coordinates of the part's shape.
+pub data Hole { at: Point, number: Int }
+
+// `origin` is where the shape's (0, 0) is when the mobile hangs with all its arms in one plane.
+pub data Part { kind: Kind, shape: Shape, origin: Point, holes: List<Hole> }
+
+// A string. `upper` and `lower` are positions of parts, and it runs straight down from `start`.
+pub data Cord { number: Int, upper: Size, lower: Size, start: Point, length: Int }
+
+spec fn holes_numbered(part: Part, number: Int) -> Int {
+  part.holes.count(hole => hole.number == number)
+}
+
+pub type Mobile { pub readonly parts: List<Part>, pub readonly cords: List<Cord> }
+  // The strings are numbered from 1. Each number is on two holes, and no hole has another number.
+  claim every at, cord in @cords { cord.number == at + 1 }
+  claim every number: Int {
+    @parts.sum(part => holes_numbered(part, number))
+      == if 1 <= number <= @cords.size { 2 } else { 0 }
+  }
+
+pub fn Mobile.new(kind: Kind, shape: Shape) -> Mobile {
+  claim result.parts.map(part => part.kind) == [kind]
+
+  Mobile { parts: [Part { kind, shape, origin: Point { x: 0, y: 0 }, holes: [] }], cords: [] }
+}
+
+// Adds a part, on a new string from the part at `upper`.
+pub fn Mobile.hang(edit self, kind: Kind, shape: Shape, upper: Size, tie: Tie) {
+  claim @parts.map(part => part.kind) == (old @parts).map(part => part.kind) + [kind]
+
+  number = @cords.size + 1
+  start = @parts[upper].origin.plus(tie.hole)
+  top_hole = shape.top_hole()
+  origin = Point { x: start.x - top_hole.x, y: start.y + tie.length - top_hole.y }
+  @cords.push(Cord { number, upper, lower: @parts.size, start, length: tie.length })
+  @parts[upper].holes.push(Hole { at: tie.hole, number })
+  @parts.push(Part { kind, shape, origin, holes: [Hole { at: top_hole, number }] })
+}
