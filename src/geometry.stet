@@ -47,3 +47,23 @@ expect area(rounded_rectangle(20, 30, 0)) == 1200
 test "a rectangle that's all corners is nearly a circle" {
   expect 3_100_000 < area(rounded_rectangle(1000, 2000, 1000)) < 3_141_593
 }
+
+pub data Bounds { left: Int, top: Int, right: Int, bottom: Int }
+
+pub fn Bounds.width(self) -> Int { @right - @left }
+
+pub fn Bounds.height(self) -> Int { @bottom - @top }
+
+pub fn bounds(points: [Point]) -> Bounds {
+  var box = Bounds { left: points[0].x, top: points[0].y, right: points[0].x, bottom: points[0].y }
+  for point in points {
+    box.left = min(box.left, point.x)
+    box.top = min(box.top, point.y)
+    box.right = max(box.right, point.x)
+    box.bottom = max(box.bottom, point.y)
+  }
+
+  box
+}
+
+expect bounds(rounded_rectangle(20, 30, 5)) == Bounds { left: -20, top: 0, right: 20, bottom: 30 }

@@ -1,19 +1,60 @@
-// The command: reads an outline of names, and says how many it has.
+// The command: reads an outline of names, and saves the drawings of its mobile.
 import cli
 import io
 import system
+import ./balance { Materials }
+import ./branches { Settings }
+import ./cutting
+import ./design
+import ./geometry { mm }
 import ./hierarchy
 
-// Turns a hierarchy of names into a hanging mobile.
+// Turns a hierarchy of names into a balanced hanging mobile, and saves its drawings.
 data Options {
   outline: cli.FileOrDash,  // a name on each line, indented below its parent
+  out: cli.File,  // the folder for the drawings
+  sheet_weight: balance.GramsPerSquareMetre,  // in grams per square metre
+  string_weight: balance.MilligramsPerMetre = 200,  // in milligrams per metre
+  text_size: TextSize = 8,  // the size of the names' lettering
+  gap: Gap = 10,  // the least room between branches as they turn
+  sheet_width: SheetWidth = 600,  // how wide the parts may be laid out
 }
 
-Options is cli.Cli { outline as "OUTLINE" }
+type TextSize = Int where 3 <= it <= 50
+type Gap = Int where 2 <= it <= 100
+type SheetWidth = Int where 100 <= it <= 10_000
+
+Options is cli.Cli {
+  outline as "OUTLINE",
+  out as "-o --out FOLDER",
+  sheet_weight as "-w --sheet-weight GRAMS",
+  string_weight as "--string-weight MG",
+  text_size as "--text-size MM",
+  gap as "--gap MM",
+  sheet_width as "--sheet-width MM"
+}
+
+fn Options.settings(self) -> Settings {
+  Settings {
+    materials: Materials { sheet: @sheet_weight, string: @string_weight },
+    text_size: @text_size * mm,
+    gap: @gap * mm,
+  }
+}
 
 fn run(options: Options) {
   members = hierarchy.parse(io.reader_or_stdin(options.outline.path()).read_all())
-  Console.print(members.size.with_noun("name", "names"))
+  plan = design.for_hierarchy(members, options.settings())
+  sheet = cutting.lay_out(plan.mobile, options.sheet_width * mm)
+
+  folder = options.out.path()
+  io.make_folders(folder)
+  io.save("{folder}/parts.svg", cutting.draw(plan.mobile, sheet))
+
+  Console.print("parts.svg is {sheet.width / mm} by {sheet.height / mm} mm.")
+  if sheet.width > options.sheet_width * mm {
+    io.print_error("mobile: warning: a part is too long for a sheet {options.sheet_width} mm wide")
+  }
 }
 
 fn report(exit_code: u8, message: Str) -> u8 {

@@ -1,24 +1,51 @@
 // These tests run the real main on a simulated machine.
-import server/scenarios { CommandResult, run_command }
+import server/scenarios { CommandResult, read_file, run_command }
 
 fn with_tool(scene: fn()) {
   scenarios.run(main, autostart: false, files: [("family", "Ann\n  Bo\n  Cy\n")], scene)
 }
 
-test "an outline is read from a file or from standard input" with scenarios {
+fn saved(path: Str) -> Text { read_file(path) else panic("{path} wasn't saved") }
+
+test "the parts have each name once, and each string number twice" with scenarios {
   with_tool(() => {
-    expect run_command("family") == CommandResult { stdout: "3 names\n" }
-    expect run_command("-", input: "Ann") == CommandResult { stdout: "1 name\n" }
+    expect run_command("family -w 1800 -o new/out").exit_code == 0
+    parts = saved("new/out/parts.svg")
+    for name in ["Ann", "Bo", "Cy"] { expect parts.count(">{name}</text>") == 1 }
+    for number in 1..=4 { expect parts.count(">{number}</text>") == 2 }
+    expect parts.count(">5</text>") == 0
+  })
+}
+
+test "standard input gives the same mobile as a file" with scenarios {
+  with_tool(() => {
+    expect run_command("family -w 1800 -o a")
+      == run_command("- -w 1800 -o b", input: saved("family"))
+    expect saved("a/parts.svg") == saved("b/parts.svg")
+  })
+}
+
+test "a part that's longer than the sheet is wide gets a warning" with scenarios {
+  with_tool(() => {
+    result = run_command("- -w 1800 -o out --sheet-width 100", input: "W".repeat(20))
+    expect result.exit_code == 0
+    expect result.stderr == "mobile: warning: a part is too long for a sheet 100 mm wide\n"
   })
 }
 
 test "a bad outline exits with 1, and a missing one with 2" with scenarios {
   with_tool(() => {
-    expect run_command("-", input: "")
+    expect run_command("- -w 1800 -o out", input: "")
       == CommandResult { exit_code: 1, stderr: "mobile: the outline has no names\n" }
-    expect run_command("-", input: "Ann\n|1900")
+    expect run_command("- -w 1800 -o out", input: "Ann\n|1900")
       == CommandResult { exit_code: 1, stderr: "mobile: line 2: there's a caption but no name\n" }
-    expect run_command("x")
+    expect run_command("x -w 1800 -o out")
       == CommandResult { exit_code: 2, stderr: "mobile: \"x\": no such file or folder\n" }
+    expect read_file("out/parts.svg") is none
   })
+}
+
+test "a missing weight, or a number that's out of range, exits with 2" with scenarios {
+  options = each("", "-w 0", "-w 100001", "-w 9 --gap 1", "-w 9 --text-size 51")
+  with_tool(() => { expect run_command("family -o out {options}").exit_code == 2 })
 }

@@ -3,6 +3,14 @@ import ./hierarchy { Label, Member }
 
 pub type Kind = ring | tag(Label) | arm
 
+pub fn Kind.word(self) -> Str {
+  match self {
+    :ring => "ring"
+    :tag(_) => "tag"
+    :arm => "arm"
+  }
+}
+
 // `parent` is the position of an earlier piece. Only the ring, which comes first, has none.
 pub data Piece { kind: Kind, parent: Size? }
 

@@ -3,5 +3,6 @@
 set -eu
 
 printf 'Ann\n  Bo\n  Cy\n' > family
-"$PROGRAM" family | grep -q '3 names'
+"$PROGRAM" family -w 1800 -o out
+grep -q '>Ann<' out/parts.svg
 "$PROGRAM" --help | grep -q usage

@@ -1,0 +1,83 @@
+// What the two drawings share. Both are at full size, with a millimetre as their unit.
+import markup
+import ./geometry { Point }
+import ./lettering
+import ./mobiles { Hole, Part }
+
+type Millimetres = Decimal(2)
+
+pub fn number(length: Int) -> Text { Millimetres.units(length).text().without_trailing_zeros() }
+
+pub fn document(title: Str, width: Int, height: Int, body: [Html]) -> Text {
+  (w, h) = (number(width), number(height))
+  page: Html = """
+    <svg xmlns="http://www.w3.org/2000/svg" width="{w}mm" height="{h}mm" viewBox="0 0 {w} {h}" font-family="{lettering.font_family}">
+    <title>{title}</title>
+    {body}</svg>
+
+    """
+  page.xml()
+}
+
+pub table Anchor | word: Str {
+  start          | "start"
+  middle         | "middle"
+  end            | "end"
+}
+
+// `at` is on the baseline.
+pub fn text(words: Str, at: Point, size: Int, anchor: Anchor = :start) -> Html {
+  (x, y) = (number(at.x), number(at.y))
+  "<text x=\"{x}\" y=\"{y}\" font-size=\"{number(size)}\" text-anchor=\"{anchor.word}\">{words}</text>\n"
+}
+
+pub fn circle(centre: Point, radius: Int) -> Html {
+  "<circle cx=\"{number(centre.x)}\" cy=\"{number(centre.y)}\" r=\"{number(radius)}\"/>\n"
+}
+
+pub fn translate(by: Point) -> Text { "translate({number(by.x)} {number(by.y)})" }
+
+// The openings come first, since a part can shift once its outline is cut.
+pub fn openings(part: Part) -> List<Html> {
+  var circles = part.holes.map(hole => circle(hole.at, geometry.hole_radius))
+  if part.shape is :tag(tag) and tag.opening is some(opening) {
+    circles.push(circle(Point { x: 0, y: opening.y }, opening.radius))
+  }
+
+  circles
+}
+
+pub fn outline(part: Part) -> Html {
+  points = part.shape.outline().map(point => "{number(point.x)},{number(point.y)}").join(" ")
+  "<polygon points=\"{points}\"/>\n"
+}
+
+const digit_size = 240
+
+// Returns the middle of the baseline of a hole's number.
+pub fn number_place(part: Part, hole: Hole) -> Point {
+  offset = match part.shape {
+    :tag(_) => Point { x: 200 + lettering.width("{hole.number}", digit_size) / 2, y: 85 }
+    :arm(arm) => Point { x: 0, y: if hole.at == arm.pivot_hole() { 340 } else { -170 } }
+  }
+
+  hole.at.plus(offset)
+}
+
+// The number of each hole, and then the name if there is one.
+pub fn engraving(part: Part) -> List<Html> {
+  var texts = part.holes.map(hole => {
+    text("{hole.number}", number_place(part, hole), digit_size, :middle)
+  })
+
+  if part.shape is :tag(tag) {
+    for line in tag.lines {
+      texts.push(text(line.text, Point { x: 0, y: line.baseline }, line.size, :middle))
+    }
+  }
+
+  texts
+}
+
+expect [0, 5, -250, 1200].map(length => number(length)) == ["0", "0.05", "-2.5", "12"]
+expect text("<Tom & Jo>", Point { x: 0, y: 0 }, 100).text().contains(">&lt;Tom &amp; Jo&gt;<")
