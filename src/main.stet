@@ -6,6 +6,7 @@ import ./balance { Materials }
 import ./branches { Settings }
 import ./cutting
 import ./design
+import ./diagram
 import ./geometry { mm }
 import ./hierarchy
 
@@ -15,7 +16,7 @@ data Options {
   out: cli.File,  // the folder for the drawings
   sheet_weight: balance.GramsPerSquareMetre,  // in grams per square metre
   string_weight: balance.MilligramsPerMetre = 200,  // in milligrams per metre
-  text_size: TextSize = 8,  // the size of the names' lettering
+  text_size: TextSize = 12,  // the size of the names' lettering
   gap: Gap = 10,  // the least room between branches as they turn
   sheet_width: SheetWidth = 600,  // how wide the parts may be laid out
 }
@@ -42,16 +43,34 @@ fn Options.settings(self) -> Settings {
   }
 }
 
+type OverwritesOutline {}
+
+// The old diagram goes first, so a run that's cut short can't leave it beside the new parts.
+fn save(folder: Path, parts: Str, assembly: Str) {
+  io.make_folders(folder)
+  io.remove("{folder}/assembly.svg")
+  io.save("{folder}/parts.svg", parts)
+  io.save("{folder}/assembly.svg", assembly)
+}
+
 fn run(options: Options) {
-  members = hierarchy.parse(io.reader_or_stdin(options.outline.path()).read_all())
+  outline = options.outline.path()
+  folder = options.out.path()
+  members = hierarchy.parse(io.reader_or_stdin(outline).read_all())
+  if outline is some(input) {
+    for name in ["parts.svg", "assembly.svg"] {
+      if io.is_same_file(input, "{folder}/{name}") { fail OverwritesOutline {} }
+    }
+  }
+
   plan = design.for_hierarchy(members, options.settings())
   sheet = cutting.lay_out(plan.mobile, options.sheet_width * mm)
+  save(folder, parts: cutting.draw(plan.mobile, sheet), assembly: diagram.draw(plan))
 
-  folder = options.out.path()
-  io.make_folders(folder)
-  io.save("{folder}/parts.svg", cutting.draw(plan.mobile, sheet))
-
-  Console.print("parts.svg is {sheet.width / mm} by {sheet.height / mm} mm.")
+  Console.print(diagram.summary(plan))
+  Console.print(
+    "Saved assembly.svg, and parts.svg at {sheet.width / mm} by {sheet.height / mm} mm."
+  )
   if sheet.width > options.sheet_width * mm {
     io.print_error("mobile: warning: a part is too long for a sheet {options.sheet_width} mm wide")
   }
@@ -68,6 +87,7 @@ fn main() -> u8 {
       hierarchy.OutlineError(:empty) => report(1, "the outline has no names")
       hierarchy.OutlineError(:bad_line(number, problem)) =>
         report(1, "line {number}: {problem.message}")
+      OverwritesOutline(_) => report(2, "a drawing would be saved over the outline")
       io.Error(e) => report(2, "{e}")
     }
   }

@@ -1,5 +1,6 @@
 // These tests run the real main on a simulated machine.
-import server/scenarios { CommandResult, read_file, run_command }
+import system { FakeDisk }
+import server/scenarios { CommandResult, read_file, run_command, write_file }
 
 fn with_tool(scene: fn()) {
   scenarios.run(main, autostart: false, files: [("family", "Ann\n  Bo\n  Cy\n")], scene)
@@ -14,6 +15,30 @@ test "the parts have each name once, and each string number twice" with scenario
     for name in ["Ann", "Bo", "Cy"] { expect parts.count(">{name}</text>") == 1 }
     for number in 1..=4 { expect parts.count(">{number}</text>") == 2 }
     expect parts.count(">5</text>") == 0
+  })
+}
+
+test "the diagram lists every string" with scenarios {
+  with_tool(() => {
+    expect run_command("family -w 1800 -o out").stdout
+      .starts_with("3 tags, 1 arm and 4 strings weigh")
+    diagram = saved("out/assembly.svg")
+    expect diagram.count("<line ") == 4
+    for ends in ["ring → Ann", "Ann → arm 2", "arm 2 → Bo", "arm 2 → Cy"] {
+      expect diagram.count(">{ends}</text>") == 1
+    }
+  })
+}
+
+test "the outline is never saved over" with scenarios {
+  with_tool(() => {
+    write_file("assembly.svg", "Ann")
+    expect run_command("assembly.svg -w 1800 -o .") == CommandResult {
+      exit_code: 2,
+      stderr: "mobile: a drawing would be saved over the outline\n",
+    }
+
+    expect saved("assembly.svg") == "Ann"
   })
 }
 
@@ -48,4 +73,15 @@ test "a bad outline exits with 1, and a missing one with 2" with scenarios {
 test "a missing weight, or a number that's out of range, exits with 2" with scenarios {
   options = each("", "-w 0", "-w 100001", "-w 9 --gap 1", "-w 9 --text-size 51")
   with_tool(() => { expect run_command("family -o out {options}").exit_code == 2 })
+}
+
+test "a power cut never leaves two drawings that don't match"
+    with Fs, Disk, FileInfo, FileControl = FakeDisk.new() {
+  save("out", parts: "old", assembly: "old")
+  Disk.power_loss_after = each(0..30)
+  save("out", parts: "new", assembly: "new") catch _ {}
+  Disk.restart(each(0..4))
+  if Fs.files.get("out/assembly.svg") is some(assembly) {
+    expect io.read("out/parts.svg") == assembly
+  }
 }
