@@ -6,8 +6,8 @@
 - **Where does a parent's name go?** On a tag of its own, with its children hanging below it.
 - **Which two holes does the top string have?** A ring for the ceiling hook is cut with the other
   parts, so that this string has two holes like the rest. The hook's opening has no number.
-- **What is "compact"?** The shortest diagonal of the space that the turning mobile needs, which
-  keeps it from being either very wide or very long.
+- **What is "compact"?** The least width times height of the space that the turning mobile needs.
+  The search isn't exhaustive, and it's free to reorder children, so birth order isn't kept.
 - **Can a name have two parents?** No. A couple shares a tag, or the tree is written as a pedigree,
   with a person's parents below them.
 

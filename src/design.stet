@@ -4,6 +4,7 @@ import ./branches { Branch, Settings, Shape, Tie }
 import ./hierarchy { Member }
 import ./mobiles { Mobile }
 import ./pieces { Piece }
+import ./search { HeightPrice }
 import ./tags
 
 // The mobile turns inside a cylinder of this width and height.
@@ -21,7 +22,7 @@ pub fn for_hierarchy(members: [Member], settings: Settings) -> Design {
     == members.map(member => member.label)
 
   all_pieces = pieces.for_hierarchy(members)
-  layout = lay_out(all_pieces, settings)
+  layout = most_compact(all_pieces, settings)
   Design {
     mobile: assemble(all_pieces, layout.fittings),
     width: layout.whole.sweep.width(),
@@ -30,7 +31,24 @@ pub fn for_hierarchy(members: [Member], settings: Settings) -> Design {
   }
 }
 
-fn lay_out(all_pieces: [Piece], settings: Settings) -> Layout {
+// One arm can't tell how much height is worth giving for width, since that depends on the whole
+// mobile. So the mobile is laid out at each of these prices.
+const height_prices: List<HeightPrice> = [12, 25, 50, 100, 200]
+
+fn most_compact(all_pieces: [Piece], settings: Settings) -> Layout {
+  var best = lay_out(all_pieces, settings, none)
+  for price in height_prices {
+    layout = lay_out(all_pieces, settings, price)
+    if layout.size() < best.size() { best = layout }
+  }
+
+  best
+}
+
+fn Layout.size(self) -> i128 { i128(@whole.sweep.width()) * @whole.sweep.height() }
+
+// With no price there's no search, and each arm's children hang level, in their own order.
+fn lay_out(all_pieces: [Piece], settings: Settings, height_price: HeightPrice?) -> Layout {
   // A piece comes after its parent, so going backward finishes its children before it.
   var finished_children = List.filled(all_pieces.size, List<Branch>()), fittings = List<Fitting>()
   for at, piece in reverse all_pieces {
@@ -42,6 +60,7 @@ fn lay_out(all_pieces: [Piece], settings: Settings) -> Layout {
         tag = tags.for_label(label, settings.text_size, has_lower_hole: not children.is_empty())
         branches.from_tag(tag, children.first(), settings)
       }
+      :arm if height_price is some(price) => search.best_branch(children, settings, price)
       :arm => branches.from_arm(children, branches.level_row(children.size), settings)
     }
 

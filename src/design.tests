@@ -187,5 +187,27 @@ test "any family is sound, in any material" (
   text_size: TextSize,
   gap: Gap,
 ) {
+  set_time_limit(120s)
   expect_sound(family(names), Settings { materials, text_size, gap })
+}
+
+fn plain_size(members: [Member]) -> i128 {
+  lay_out(pieces.for_hierarchy(members), plywood, none).size()
+}
+
+test "a mobile never needs more room than with its children level and in order" (
+  names: List<(Name, u8)>,
+) {
+  set_time_limit(120s)
+  design = for_hierarchy(family(names), plywood)
+  expect design.width * design.height <= plain_size(family(names))
+}
+
+const club_history: [u8] = embed "../examples/club.txt"
+
+test "the search saves at least a quarter of the room for a club's history" {
+  members = hierarchy.parse(club_history)
+  design = for_hierarchy(members, plywood)
+  expect 4 * design.width * design.height <= 3 * plain_size(members)
+  expect_sound(members, plywood)
 }

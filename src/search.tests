@@ -1,0 +1,41 @@
+import ./balance { Materials }
+import ./geometry { mm }
+import ./tags { Tag }
+
+const settings = Settings {
+  materials: Materials { sheet: 1800, string: 0 },
+  text_size: 0,
+  gap: 10 * mm,
+}
+
+fn leaf(half_width: Int, height: Int) -> Branch {
+  tag = Tag { half_width: half_width * mm, height: height * mm, corner_radius: 0, lines: [] }
+  branches.from_tag(tag, none, settings)
+}
+
+test "wide tags are staggered when height is cheap, and level when it's dear" {
+  pair = [leaf(50, 20), leaf(50, 20)]
+  expect best_branch(pair, settings, 50).sweep.width() == 160 * mm
+  expect best_branch(pair, settings, 400).sweep.width() == 210 * mm
+}
+
+test "a short branch is moved between two that spread out below it" {
+  spreading = branches.from_tag(Tag { ..tags.ring, opening: none }, leaf(80, 20), settings)
+  branch = best_branch([spreading, spreading, leaf(15, 20)], settings, 10_000)
+  [first, second, short] = branch.ties.map(tie => tie.hole.x) else panic("there are three")
+  expect min(first, second) < short < max(first, second)
+  expect branch.sweep.width() < 350 * mm
+}
+
+test "three children come within 5% of the best of every order and drop" {
+  children = [leaf(each(15, 60), 20), leaf(30, each(20, 50)), leaf(45, 30)]
+  var least = Int.max_value()
+  for order in [[0, 1, 2], [1, 0, 2], [0, 2, 1]] {
+    for drops in 0..16 * 16 * 16 {
+      row = List.filled_by(3, at => Slot { child: order[at], drop: drops / 16.pow(at) % 16 })
+      least = min(least, cost(branches.from_arm(children, row, settings), 50).0)
+    }
+  }
+
+  expect cost(best_branch(children, settings, 50), 50).0 * 100 <= least * 105
+}
