@@ -16,16 +16,20 @@ const ascii_widths = [
 
 // Outside ASCII this is an estimate, which errs on the wide side.
 fn char_width(c: Char) -> Int {
-  if c is ' '..='~' { return ascii_widths[Int(c) - 32] }
-  match unicode.char_width(c) {
-    0 => 0
-    2 => 1250
-    else => if unicode.is_lower(c) { 800 } else { 1000 }
+  match c {
+    ' '..='~' => ascii_widths[Int(c) - 32]
+    '\u{300}'..='\u{36f}' => 140  // An accent can widen its letter, as on an i.
+    'æ' | 'œ' | 'љ' | 'њ' | 'ф' | 'ш' | 'щ' => 950
+    else => match unicode.char_width(c) {
+      0 => 0
+      2 => 1250
+      else => if unicode.is_lower(c) { 800 } else { 1060 }
+    }
   }
 }
 
 pub fn width(text: Str, size: Int) -> Int {
-  // Decomposing gives an accented letter the width of its plain one.
+  // Decomposing lets an accented letter be measured from its plain one.
   thousandths = unicode.nfd(text).char_list().sum(c => char_width(c))
   (thousandths * size).ceil_div(1000)
 }
@@ -45,7 +49,8 @@ pub fn wrap(text: Str, size: Int, limit: Int) -> List<Text> {
 }
 
 expect width("Wi", 1000) == 944 + 222
-expect width("Zoë", 800) == width("Zoe", 800)
+expect width("ë", 1000) == width("e\u{308}", 1000)
+expect width("ï", 1000) >= 278 and width("œ", 1000) >= 944 and width("Љ", 1000) >= 1057
 expect width("한", 1000) == 1250
 
 expect wrap("an old oak Featherstonehaugh x", 1000, 3000)
