@@ -18,3 +18,16 @@
 4. Each string number is on exactly two holes, on two different parts.
 5. Every part can be cut and used: its holes and its lettering are inside its outline.
 6. The assembly diagram and the outlines show the same mobile.
+
+## Other rules
+- Every line that isn't blank is a name. There are no comments, and two people may share a name.
+- A name's siblings have exactly its indentation. A tab never equals some number of spaces.
+- Runs of white space in a name become one space. A control character is refused.
+- Names wrap at spaces, at about seven times the text size. A word is never broken.
+- Strings are numbered in the outline's order, from 1 at the ring, and are whole millimetres long.
+- There's at least 15 mm of free string above each part, for tying.
+- Each name's children share one arm, however many there are.
+- An arm is 10 mm deep, and deeper from a span of 400 mm, up to 40 mm.
+- The same outline and options always give the same files.
+- Earlier drawings in the folder are replaced, but the outline never is. A run that's cut short may
+  leave parts.svg with no diagram, but never with the wrong one.
