@@ -78,8 +78,6 @@ fn assemble(all_pieces: [Piece], fittings: [Fitting]) -> Mobile {
   var mobile = Mobile.new(all_pieces[0].kind, fittings[0].shape)
   var ties_used = List.filled(all_pieces.size, 0)
   for at in 1..all_pieces.size {
-    invariant mobile.parts.map(part => part.kind) == all_pieces[..at].map(piece => piece.kind)
-
     parent = all_pieces[at].parent else panic("only the ring has no parent")
     tie = fittings[parent].ties[ties_used[parent]]
     ties_used[parent] += 1

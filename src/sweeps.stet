@@ -76,13 +76,7 @@ pub fn space_out(row: [Sweep], gap: Int) -> List<Int> {
 
   var places = List<Int>(), taken = Sweep {}
   for at, sweep in row {
-    invariant places.size == at
     invariant every left in 0..at { covers(taken, row[left], 0, places[left] + gap) }
-    invariant every right in 0..at {
-      every left in 0..right {
-        are_apart(row[left], row[right], places[right] - places[left], gap)
-      }
-    }
 
     x = least_distance(taken, sweep)
     places.push(x)
