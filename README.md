@@ -38,17 +38,17 @@ the cutter's kerf aren't weighed. Tags are sized for Arial, with an estimate for
 ASCII, so look over parts.svg in your cutter's software before you cut.
 
 ## What's proved
-- Given the weights on an arm's holes, its pivot is within 0.005 mm of the centre of those and of
-  the arm's own weight.
-- Given the space that each branch sweeps, any two branches of an arm are at least the gap apart at
-  every height.
+- Given the weights on an arm's holes and the area of the arm itself, the pivot that's worked out is
+  within 0.005 mm of their centre of weight.
+- Given the space that each branch sweeps, the spacing that's worked out keeps any two branches of
+  an arm at least the gap apart, at every height.
 - The design has one tag for each name that was read, and no other tag.
 - In the design, each string number is on exactly two holes, and no hole has another number.
 
 ## What's only tested
 - Reading the outline, and that each tag hangs below its parent's.
-- That the weights and swept spaces which go into those proofs are those of the real outlines, all
-  the way down. Generated families are weighed and turned by a separate model.
+- That those weights, areas and swept spaces are those of the real outlines, all the way down, and
+  that the parts have those pivots and spacings. A separate model weighs and turns generated families.
 - That holes and lettering are inside their parts, and that parts don't overlap on the sheet.
 - That the two SVG files show that design. test/rebuild.py strings up mobiles of up to 2,000 names
   from the files alone, and checks their balance, room to turn, names and numbers.
