@@ -45,6 +45,19 @@ fn Options.settings(self) -> Settings {
 
 type OverwritesOutline {}
 
+// Also says which file was read. Standard input is one too, after `< file`.
+fn read_outline(path: Path?) -> (List<u8>, io.Stat?) {
+  if path is some(name) { return (io.reader(name).read_all(), io.stat(name)) }
+  file = io.open_stdin() else return (io.read_stdin(), none)
+  (file.read_all(), file.stat())
+}
+
+fn is_a_drawing(file: io.Stat, folder: Path) -> Bool {
+  ["parts.svg", "assembly.svg"].any(name => {
+    io.stat("{folder}/{name}") is some(drawing) and drawing.is_same_file(file)
+  })
+}
+
 // The old diagram goes first, so a run that's cut short can't leave it beside the new parts.
 fn save(folder: Path, parts: Str, assembly: Str) {
   io.make_folders(folder)
@@ -54,14 +67,10 @@ fn save(folder: Path, parts: Str, assembly: Str) {
 }
 
 fn run(options: Options) {
-  outline = options.outline.path()
   folder = options.out.path()
-  members = hierarchy.parse(io.reader_or_stdin(outline).read_all())
-  if outline is some(input) {
-    for name in ["parts.svg", "assembly.svg"] {
-      if io.is_same_file(input, "{folder}/{name}") { fail OverwritesOutline {} }
-    }
-  }
+  (outline, source) = read_outline(options.outline.path())
+  members = hierarchy.parse(outline)
+  if source is some(file) and is_a_drawing(file, folder) { fail OverwritesOutline {} }
 
   plan = design.for_hierarchy(members, options.settings())
   sheet = cutting.lay_out(plan.mobile, options.sheet_width * mm)

@@ -31,14 +31,28 @@ test "the diagram lists every string" with scenarios {
 }
 
 test "the outline is never saved over" with scenarios {
+  (name, other) = each(("assembly.svg", "parts.svg"), ("parts.svg", "assembly.svg"))
   with_tool(() => {
-    write_file("assembly.svg", "Ann")
-    expect run_command("assembly.svg -w 1800 -o .") == CommandResult {
+    write_file(name, "Ann")
+    write_file(other, "an earlier drawing")
+    expect run_command("{name} -w 1800 -o .") == CommandResult {
       exit_code: 2,
       stderr: "mobile: a drawing would be saved over the outline\n",
     }
 
-    expect saved("assembly.svg") == "Ann"
+    expect saved(name) == "Ann" and saved(other) == "an earlier drawing"
+  })
+}
+
+test "earlier drawings are replaced, by the same files as in a new folder" with scenarios {
+  with_tool(() => {
+    write_file("parts.svg", "Ann")
+    expect run_command("parts.svg -w 1800 -o used").exit_code == 0
+    for folder in ["used", "new"] {
+      expect run_command("family -w 1800 -o {folder}").exit_code == 0
+    }
+
+    for name in ["parts.svg", "assembly.svg"] { expect saved("used/{name}") == saved("new/{name}") }
   })
 }
 

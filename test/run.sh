@@ -6,3 +6,23 @@ printf 'Ann\n  Bo\n  Cy\n' > family
 "$PROGRAM" family -w 1800 -o out
 grep -q '>Ann<' out/parts.svg
 "$PROGRAM" --help | grep -q usage
+
+# The outline is never saved over, however it's reached.
+expect_refused() {
+  status=0
+  "$PROGRAM" "$@" -w 1800 -o out 2> error || status=$?
+  test "$status" = 2
+  grep -q 'saved over the outline' error
+  cmp family "out/$name"
+}
+
+for name in parts.svg assembly.svg; do
+  cp family "out/$name"
+  ln -sf "out/$name" link
+  expect_refused "./out/../out/$name"
+  expect_refused link
+  expect_refused - < "out/$name"
+done
+
+"$PROGRAM" - -w 1800 -o out < family
+grep -q '>Ann<' out/parts.svg
