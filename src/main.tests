@@ -30,6 +30,26 @@ test "the diagram lists every string" with scenarios {
   })
 }
 
+test "each option is used, and has the default that README.md gives" with scenarios {
+  (options, string, text_size, gap, sheet_width) = each(
+    ("", 200, 12, 10, 600),
+    ("--string-weight 90000", 90_000, 12, 10, 600),
+    ("--text-size 20", 200, 20, 10, 600),
+    ("--gap 3", 200, 12, 3, 600),
+    ("--sheet-width 100", 200, 12, 10, 100),
+  )
+  materials = Materials { sheet: 700, string }
+  settings = Settings { materials, text_size: text_size * 100, gap: gap * 100 }
+  outline = "Ann\n  Bo\n  Cy\n    Di\n"
+  plan = design.for_hierarchy(hierarchy.parse(outline), settings)
+  with_tool(() => {
+    expect run_command("- -w 700 -o out {options}", input: outline).exit_code == 0
+    expect saved("out/assembly.svg") == diagram.draw(plan)
+    expect saved("out/parts.svg")
+      == cutting.draw(plan.mobile, cutting.lay_out(plan.mobile, sheet_width * 100))
+  })
+}
+
 test "the outline is never saved over" with scenarios {
   (name, other) = each(("assembly.svg", "parts.svg"), ("parts.svg", "assembly.svg"))
   with_tool(() => {

@@ -2,74 +2,60 @@
 """Builds mobiles from the program's two SVG files alone, and checks them as a maker would."""
 import collections
 import math
-import os
 import random
 import re
-import subprocess
-import xml.etree.ElementTree as xml
 
-SVG = "{http://www.w3.org/2000/svg}"
-SHEET = 1800e-6  # grams per square millimetre
-STRING = 5e-3  # grams per millimetre, which is heavy enough to tip an arm that ignored it
-GAP = 8
-OPTIONS = ["--sheet-weight", "1800", "--string-weight", "5000", "--gap", str(GAP)]
+from drawings import SVG, Page, position, run
 
+DEFAULTS = {"string-weight": 200, "text-size": 12, "gap": 10, "sheet-width": 600}
 
-def position(element, x="x", y="y"):
-    return float(element.get(x)), float(element.get(y))
+# The string is heavy enough to tip an arm that ignored it.
+HEAVY_STRING = {"sheet-weight": 1800, "string-weight": 5000, "gap": 8}
+SMALL_AND_CLOSE = {"sheet-weight": 160, "text-size": 3, "gap": 2, "sheet-width": 100}
+LARGE_AND_WIDE = {"sheet-weight": 9000, "string-weight": 0, "text-size": 50, "gap": 100}
 
 
-class Part:
-    def __init__(self, group):
-        self.kind = group.get("class")
-        self.origin = [float(n) for n in re.findall(r"-?[\d.]+", group.get("transform"))]
-        points = group.find(f".//{SVG}polygon").get("points").split()
-        self.outline = [tuple(map(float, point.split(","))) for point in points]
-        self.circles = [
-            (position(circle, "cx", "cy"), float(circle.get("r")))
-            for circle in group.iter(SVG + "circle")
-        ]
-        texts = list(group.iter(SVG + "text"))
-        numbers = [text for text in texts if text.get("font-size") == "2.4"]
-        self.name = " ".join(text.text for text in texts if text not in numbers)
-
-        # A number belongs to the hole that's nearest to the middle of its digits.
-        holes = [centre for centre, radius in self.circles if radius == 1]
-        self.holes = {}
-        for text in numbers:
-            x, y = position(text)
-            self.holes[int(text.text)] = min(holes, key=lambda h: math.dist(h, (x, y - 0.85)))
-        assert sorted(self.holes.values()) == sorted(holes), "each hole has one number"
-
-    def shape(self):
-        return self.kind, self.outline, self.circles, self.holes, self.name
-
-    def area_and_moment(self):
-        area = moment = 0
-        for (x0, y0), (x1, y1) in zip(self.outline, self.outline[1:] + self.outline[:1]):
-            cross = x0 * y1 - x1 * y0
-            area += cross / 2
-            moment += cross * (x0 + x1) / 6
-        for (x, _), radius in self.circles:
-            area -= math.pi * radius**2
-            moment -= math.pi * radius**2 * x
-        return area, moment
+def check_apart_on_page(page, parts):
+    boxes = sorted(part.bounds() for part in parts)
+    for i, (left, top, right, bottom) in enumerate(boxes):
+        assert 0 < left and right < page.width and 0 < top and bottom < page.height
+        for other in boxes[i + 1 :]:
+            assert right < other[0] or bottom < other[1] or other[3] < top, "parts don't overlap"
 
 
-def groups(path, *classes):
-    return [g for g in xml.parse(path).iter(SVG + "g") if g.get("class") in classes]
+def check_for_cutting(part, text_size):
+    drawn = [element for element in part.group.iter() if element.tag != SVG + "g"]
+    assert drawn[-1].tag == SVG + "polygon", "the outline is cut last"
+    for element in drawn:
+        paint = element.get("fill"), element.get("stroke")
+        if element.tag == SVG + "text":
+            assert paint == ("#000", "none"), "lettering is black, to be engraved"
+        else:
+            assert paint == ("none", "#f00"), "outlines and holes are red lines, to be cut"
+    assert all(float(line.get("font-size")) == text_size for line in part.lines)
 
 
 class Mobile:
-    def __init__(self, folder):
-        cut = [Part(g) for g in groups(f"{folder}/parts.svg", "ring", "tag", "arm")]
-        self.parts = [Part(g) for g in groups(f"{folder}/assembly.svg", "ring", "tag", "arm")]
-        assert [p.shape() for p in cut] == [p.shape() for p in self.parts], "the drawings match"
+    def __init__(self, options):
+        self.sheet_weight = options["sheet-weight"] * 1e-6  # grams per square millimetre
+        self.string_weight = options["string-weight"] * 1e-6  # grams per millimetre
+        self.gap = options["gap"]
 
-        self.lengths = {}
-        for entry in groups(f"{folder}/assembly.svg", "listed"):
-            number, length, _ = [text.text for text in entry.iter(SVG + "text")]
-            self.lengths[int(number)] = int(length.removesuffix(" mm"))
+        self.sheet, diagram = Page("out/parts.svg"), Page("out/assembly.svg")
+        cut, self.parts = self.sheet.parts(), diagram.parts()
+        assert [p.shape() for p in cut] == [p.shape() for p in self.parts], "the drawings match"
+        check_apart_on_page(self.sheet, cut)
+        check_apart_on_page(diagram, self.parts)
+        for part in cut:
+            check_for_cutting(part, options["text-size"])
+
+        self.lengths, self.descriptions = {}, {}
+        for entry in diagram.groups("listed"):
+            number, length, ends = entry.iter(SVG + "text")
+            x, y = position(ends)
+            assert 0 < x < diagram.width and 0 < y < diagram.height, "the list is on the page"
+            self.lengths[int(number.text)] = int(length.text.removesuffix(" mm"))
+            self.descriptions[int(number.text)] = ends.text
 
         self.ends = collections.defaultdict(list)
         for part in self.parts:
@@ -77,9 +63,32 @@ class Mobile:
                 self.ends[number].append(part)
         assert sorted(self.ends) == sorted(self.lengths) == list(range(1, len(self.parts)))
         assert all(len(ends) == 2 for ends in self.ends.values()), "a number is on two parts"
+        self.check_drawn_strings(diagram.groups("string"))
 
-        self.family = []
-        self.hang(next(p for p in self.parts if p.kind == "ring"), None, (0, 0), "")
+        self.family = {}  # A tag's parent and name, by the number of its string.
+        (ring,) = [part for part in self.parts if part.kind == "ring"]
+        self.weight, solids = self.hang(ring, None, ring.origin, "")
+        self.width = 2 * max(reach for _, _, reach in solids)
+        self.height = max(bottom for _, bottom, _ in solids) - ring.origin[1]
+
+    def check_drawn_strings(self, strings):
+        numbers = [int(string.find(f".//{SVG}text").text) for string in strings]
+        assert sorted(numbers) == sorted(self.ends), "each string is drawn once"
+        for number, string in zip(numbers, strings):
+            line = string.find(SVG + "line")
+            left, top = line.get("origin")
+            tips = position(line, "x1", "y1"), position(line, "x2", "y2")
+            for (x, y), part in zip(tips, self.ends[number]):
+                hole = part.on_page(part.holes[number])
+                assert math.dist((left + x, top + y), hole) < 1e-3, "it's drawn from hole to hole"
+
+            x, y = position(string.find(f".//{SVG}text"))
+            assert x == tips[0][0] and tips[0][1] < y < tips[1][1], "its number is on it"
+            names = [
+                {"ring": "ring", "arm": f"arm {min(part.holes)}", "tag": part.name}[part.kind]
+                for part in self.ends[number]
+            ]
+            assert self.descriptions[number] == " → ".join(names)
 
     def hang(self, part, string, pivot, parent_name):
         """Returns the branch's weight, and a (top, bottom, reach) for each part and string."""
@@ -87,10 +96,10 @@ class Mobile:
         left, top = pivot[0] - pivot_x, pivot[1] - pivot_y
         assert math.dist((left, top), part.origin) < 1e-3, "it hangs where it's drawn"
         if part.kind == "tag":
-            self.family.append((parent_name, part.name))
+            self.family[string] = (parent_name, part.name)
 
         area, moment = part.area_and_moment()
-        weight, torque = area * SHEET, (moment - area * pivot_x) * SHEET
+        weight, torque = area * self.sheet_weight, (moment - area * pivot_x) * self.sheet_weight
         xs, ys = zip(*part.outline)
         own = (top + min(ys), top + max(ys), max(abs(x - pivot_x) for x in xs))
         row = []
@@ -101,23 +110,42 @@ class Mobile:
             start, length = top + y, self.lengths[number]
             knot = (left + x, start + length)
             below, solids = self.hang(child, number, knot, part.name or parent_name)
-            assert solids[0][0] >= own[1] + GAP, "a child turns below its parent"
-            weight += below + length * STRING
-            torque += (below + length * STRING) * (x - pivot_x)
+            assert solids[0][0] >= own[1] + self.gap - 1e-6, "a child turns below its parent"
+            assert solids[0][0] >= own[1] + 15 - 1e-6, "there's room for knots"
+            weight += below + length * self.string_weight
+            torque += (below + length * self.string_weight) * (x - pivot_x)
             row.append((x - pivot_x, solids + [(start, start + length, 0)]))
         assert abs(torque / weight) < 0.0051, f"the part on string {string} hangs level"
 
+        gap = self.gap - 1e-6
         for i, (x, solids) in enumerate(row):
             for other_x, others in row[:i]:
                 for a in solids:
                     for b in others:
-                        if a[0] < b[1] + GAP - 1e-6 and b[0] < a[1] + GAP - 1e-6:
-                            assert abs(x - other_x) >= a[2] + GAP + b[2] - 1e-6, "room to turn"
+                        if a[0] < b[1] + gap and b[0] < a[1] + gap:
+                            assert abs(x - other_x) >= a[2] + gap + b[2], "room to turn"
 
         return weight, [own] + [(t, b, abs(x) + r) for x, solids in row for t, b, r in solids]
 
 
-def check(parents):
+def check_report(process, mobile, options):
+    numbers = [float(n.replace(",", "")) for n in re.findall(r"\d[\d,]*\.?\d*", process.stdout)]
+    tags, arms, strings, grams, width, height, sheet_width, sheet_height = numbers
+    kinds = collections.Counter(part.kind for part in mobile.parts)
+    assert (tags, arms, strings) == (kinds["tag"], kinds["arm"], len(mobile.lengths))
+    assert abs(grams - mobile.weight) < 0.051 + 1e-6 * grams
+
+    # The height includes the gap below the last part, and is rounded up to 5 mm.
+    assert width == math.ceil(mobile.width - 1e-6)
+    assert -1e-6 < height - mobile.height - options["gap"] < 5
+
+    assert (sheet_width, sheet_height) == (mobile.sheet.width, mobile.sheet.height)
+    longest = max(right - left for left, _, right, _ in (part.bounds() for part in mobile.parts))
+    is_too_long = longest + 6 > options["sheet-width"] + 1e-6
+    assert (sheet_width > options["sheet-width"]) == ("warning" in process.stderr) == is_too_long
+
+
+def check(parents, given=HEAVY_STRING):
     """`parents` has the position of each name's parent, or None."""
     words = ["Al", "Bartholomew", "Zoë & Jo", "<李小龍>", "The year of the \"big\" move"]
     names = [f"{words[i * 7 % 5]} n{i}" for i in range(len(parents))]
@@ -127,14 +155,20 @@ def check(parents):
 
     def lines(parent, depth):
         for child in children[parent]:
-            yield "  " * depth + names[child] + "\n"
+            yield depth, "" if parent is None else names[parent], names[child]
             yield from lines(child, depth + 1)
 
-    command = [os.environ["PROGRAM"], "-", "--out", "out", *OPTIONS]
-    run = subprocess.run(command, input="".join(lines(None, 0)).encode(), capture_output=True)
-    assert run.returncode == 0, run.stderr
-    family = [("" if p is None else names[p], name) for p, name in zip(parents, names)]
-    assert sorted(Mobile("out").family) == sorted(family), "each name is below its parent"
+    family = list(lines(None, 0))
+    outline = "".join("  " * depth + name + "\n" for depth, _, name in family)
+    process = run(outline, *(f"--{name}={value}" for name, value in given.items()))
+    mobile = Mobile(DEFAULTS | given)
+    check_report(process, mobile, DEFAULTS | given)
+    by_string = [mobile.family[number] for number in sorted(mobile.family)]
+    assert by_string == [line[1:] for line in family], "each name is below its parent, in order"
+
+
+def random_parents(size):
+    return [None] + [rng.randrange(i // 5, i // 2 + 1) for i in range(1, size)]
 
 
 rng = random.Random(1)
@@ -143,4 +177,7 @@ check([None] * 150)
 check([None] + list(range(200)))
 check([None] + [i // 2 for i in range(126)])
 for size in [3, 5, 8, 13, 21, 34, 55, 89, 2000]:
-    check([None] + [rng.randrange(i // 5, i // 2 + 1) for i in range(1, size)])
+    check(random_parents(size))
+for given in [{"sheet-weight": 600}, SMALL_AND_CLOSE, LARGE_AND_WIDE]:
+    for size in [2, 9, 60]:
+        check(random_parents(size), given)
