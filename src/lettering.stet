@@ -4,34 +4,38 @@ import unicode
 
 pub const font_family = "Arial, Helvetica, 'Liberation Sans', sans-serif"
 
-// The widths of the characters from space to tilde, in thousandths of the font's size.
+// Widths are in the font's own units, since rounding them would add up along a word.
+const units_per_em = 2048
+
+// The widths of the characters from space to tilde.
 const ascii_widths = [
-  278, 278, 355, 556, 556, 889, 667, 191, 333, 333, 389, 584, 278, 333, 278, 278,
-  556, 556, 556, 556, 556, 556, 556, 556, 556, 556, 278, 278, 584, 584, 584, 556,
-  1015, 667, 667, 722, 722, 667, 611, 778, 722, 278, 500, 667, 556, 833, 722, 778,
-  667, 778, 722, 667, 611, 722, 667, 944, 667, 667, 611, 278, 278, 278, 469, 556,
-  333, 556, 556, 500, 556, 556, 278, 556, 556, 222, 222, 500, 222, 833, 556, 556,
-  556, 556, 333, 500, 278, 556, 500, 722, 500, 500, 500, 334, 260, 334, 584,
+  569, 569, 727, 1139, 1139, 1821, 1366, 391, 682, 682, 797, 1196, 569, 682, 569, 569,
+  1139, 1139, 1139, 1139, 1139, 1139, 1139, 1139, 1139, 1139, 569, 569, 1196, 1196, 1196, 1139,
+  2079, 1366, 1366, 1479, 1479, 1366, 1251, 1593, 1479, 569, 1024, 1366, 1139, 1706, 1479, 1593,
+  1366, 1593, 1479, 1366, 1251, 1479, 1366, 1933, 1366, 1366, 1251, 569, 569, 569, 961, 1139,
+  682, 1139, 1139, 1024, 1139, 1139, 569, 1139, 1139, 455, 455, 1024, 455, 1706, 1139, 1139,
+  1139, 1139, 682, 1024, 569, 1139, 1024, 1479, 1024, 1024, 1024, 684, 532, 684, 1196,
 ]
 
 // Outside ASCII this is an estimate, which errs on the wide side.
 fn char_width(c: Char) -> Int {
   match c {
     ' '..='~' => ascii_widths[Int(c) - 32]
-    '\u{300}'..='\u{36f}' => 140  // An accent can widen its letter, as on an i.
-    'æ' | 'œ' | 'љ' | 'њ' | 'ф' | 'ш' | 'щ' => 950
+    '\u{300}'..='\u{36f}' => 287  // An accent can widen its letter, as on an i.
+    'æ' | 'œ' | 'љ' | 'њ' | 'ф' | 'ш' | 'щ' => 1946
+    '№' | '₧' => 2253
     else => match unicode.char_width(c) {
       0 => 0
-      2 => 1250
-      else => if unicode.is_lower(c) { 800 } else { 1060 }
+      2 => 2560
+      else => if unicode.is_lower(c) { 1639 } else { 2171 }
     }
   }
 }
 
 pub fn width(text: Str, size: Int) -> Int {
   // Decomposing lets an accented letter be measured from its plain one.
-  thousandths = unicode.nfd(text).char_list().sum(c => char_width(c))
-  (thousandths * size).ceil_div(1000)
+  units = unicode.nfd(text).char_list().sum(c => char_width(c))
+  (units * size).ceil_div(units_per_em)
 }
 
 // Breaks the text at spaces. A word that's wider than `limit` gets a line to itself.
@@ -48,7 +52,7 @@ pub fn wrap(text: Str, size: Int, limit: Int) -> List<Text> {
   lines
 }
 
-expect width("Wi", 1000) == 944 + 222
+expect width("Wi", 2048) == 1933 + 455
 expect width("ë", 1000) == width("e\u{308}", 1000)
 expect width("ï", 1000) >= 278 and width("œ", 1000) >= 944 and width("Љ", 1000) >= 1057
 expect width("한", 1000) == 1250

@@ -1,4 +1,4 @@
-// Plain floating-point geometry for the tests, which shares no code with the program's.
+// Plain floating-point measurements for the tests, which share no code with the program's.
 import math { pi }
 import ./geometry { Point }
 
@@ -36,4 +36,36 @@ pub fn depth_inside(outline: [Point], point: Point) -> F64 {
   }
 
   if is_inside { nearest } else { -nearest }
+}
+
+// The characters of ASCII by their width in 2,048ths of an em, as read from Liberation Sans.
+const font_widths: List<(Int, Text)> = [
+  (391, "'"),
+  (455, "ijl"),
+  (532, "|"),
+  (569, " !,./:;I[\\]ft"),
+  (682, "()-`r"),
+  (684, "\{}"),
+  (727, "\""),
+  (797, "*"),
+  (961, "^"),
+  (1024, "Jcksvxyz"),
+  (1139, "#$0123456789?L_abdeghnopqu"),
+  (1196, "+<=>~"),
+  (1251, "FTZ"),
+  (1366, "&ABEKPSVXY"),
+  (1479, "CDHNRUw"),
+  (1593, "GOQ"),
+  (1706, "Mm"),
+  (1821, "%"),
+  (1933, "W"),
+  (2079, "@"),
+]
+
+pub fn text_width(ascii: Str, size: Int) -> F64 {
+  units = ascii.bytes.sum(c => {
+    font_widths.first_where(((_, chars)) => chars.has(c))?.0 else panic("it's printable ASCII")
+  })
+
+  F64(units * size) / 2048.0
 }

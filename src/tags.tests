@@ -1,3 +1,5 @@
+import ./measure
+
 test "a short name gets the smallest tag, with room for a second hole if it needs one" {
   leaf = for_label(Label { name: "Jo" }, 8 * mm, has_lower_hole: false)
   parent = for_label(Label { name: "Jo" }, 8 * mm, has_lower_hole: true)
@@ -21,3 +23,30 @@ test "the lettering is inside the tag, and clear of its holes" (label: Label, si
     expect line.baseline + line.size / 4 < tag.lower_hole().y - geometry.hole_radius
   }
 }
+
+test "a tag leaves 4 mm on each side of any ASCII letter, by the font's own widths" {
+  name = "{Char(u8(each(33..127)))}".repeat(40)
+  tag = for_label(Label { name }, 50 * mm, has_lower_hole: false)
+  expect 350.0 < F64(tag.half_width) - measure.text_width(name, 50 * mm) / 2.0 < 550.0
+}
+
+test "a very long word is inside its tag" {
+  tag = for_label(Label { name: "0".repeat(2000) }, 50 * mm, has_lower_hole: false)
+  expect measure.text_width(tag.lines[0].text, 50 * mm) + 600.0 < F64(2 * tag.half_width)
+}
+
+type Printable = u8 where ' ' <= it <= '~'
+
+test "the lettering is inside the tag, by the font's own widths" (
+  name: List<Printable>,
+  caption: List<Printable>,
+  size: TextSize,
+) {
+  label = Label { name: ascii(name), caption: ascii(caption) }
+  tag = for_label(label, size, has_lower_hole: false)
+  for line in tag.lines {
+    expect measure.text_width(line.text, line.size) + 600.0 < F64(2 * tag.half_width)
+  }
+}
+
+fn ascii(codes: [Printable]) -> Text { codes.map(code => "{Char(code)}").join("") }

@@ -1,0 +1,75 @@
+#!/usr/bin/env python3
+"""Sets the lettering of parts.svg in a real font, and checks that it fits its tags."""
+import glob
+import os
+import sys
+import unicodedata
+
+from drawings import Page, position, run
+from font import read_glyphs
+
+# Liberation Sans has Arial's widths, and is one of the fonts that the drawings ask for.
+fonts = glob.glob("/usr/share/fonts/**/LiberationSans-Regular.ttf", recursive=True)
+if not fonts:
+    with open(os.environ["SKIP_FILE"], "w") as reason:
+        reason.write("Liberation Sans isn't installed")
+    sys.exit()
+
+glyphs = read_glyphs(fonts[0])
+
+
+def set_line(line):
+    """Returns the line's width, and the left, top, right and bottom of its ink."""
+    assert line.get("text-anchor") == "middle" and line.get("font-family").startswith("Arial,")
+    size, (middle, baseline) = float(line.get("font-size")), position(line)
+    letters = [glyphs[c] for c in line.text]
+    width = size * sum(letter.advance for letter in letters)
+    pen, edges = middle - width / 2, []
+    for letter in letters:
+        edges += [pen + size * letter.left, pen + size * letter.right]
+        pen += size * letter.advance
+    top = baseline - size * max(letter.top for letter in letters)
+    bottom = baseline - size * min(letter.bottom for letter in letters)
+    return width, (min(edges), top, max(edges), bottom)
+
+
+def is_inside(outline, x, y):
+    """A tag's outline is convex and clockwise."""
+    edges = zip(outline, outline[1:] + outline[:1])
+    return all((x1 - x0) * (y - y0) > (y1 - y0) * (x - x0) for (x0, y0), (x1, y1) in edges)
+
+
+def check_tag(tag, text_size):
+    widest = 0
+    for line in tag.lines:
+        width, (left, top, right, bottom) = set_line(line)
+        widest = max(widest, width)
+        corners = [(x, y) for x in (left, right) for y in (top, bottom)]
+        assert all(is_inside(tag.outline, x, y) for x, y in corners), f"{line.text} is on its tag"
+        for _, y in tag.holes.values():
+            assert y + 1 < top or bottom < y - 1, f"{line.text} is clear of the holes"
+        assert " " not in line.text or width < 7.05 * text_size, f"{line.text} is wrapped"
+
+    # The margin is 4 mm, and ASCII is measured and not estimated, so it isn't much more.
+    half_width = max(x for x, _ in tag.outline)
+    assert half_width - widest / 2 > 3.5, f"{tag.name} has its margin"
+    if tag.name.isascii() and half_width > 12:
+        assert half_width - widest / 2 < 5.5, f"{tag.name} wastes no room"
+
+
+def check(names, text_size):
+    # Each name is given with a child and without, since that changes its tag's height.
+    outline = "".join(f"{name}\n {name}\n" for name in names)
+    run(outline, "--sheet-weight", 600, "--text-size", text_size)
+    tags = [part for part in Page("out/parts.svg").parts() if part.kind == "tag"]
+    assert len(tags) == 2 * len(names)
+    for tag in tags:
+        check_tag(tag, text_size)
+
+
+# Forty of a character, at the largest size, show an error of a few thousandths in its width.
+# The bar that begins a caption can only be tried in one.
+printable = [c for c in glyphs if unicodedata.category(c)[0] not in "CZ" and c != "|"]
+check([f"I{c * 40}I" for c in printable] + ["I | " + "|" * 40, "i " * 30], 50)
+for size in [3, 12, 50]:
+    check(["j", "Åsa Öberg-Quigley | 1901–1987", "The year that we built the Wyjkq Wing"], size)
