@@ -16,12 +16,33 @@ spec fn holes_numbered(part: Part, number: Int) -> Int {
   part.holes.count(hole => hole.number == number)
 }
 
+spec fn is_tied(at: Int, part: Part, hole: Hole, cord: Cord) -> Bool {
+  part.origin.x + hole.at.x == cord.start.x
+    and part.origin.y + hole.at.y == cord.start.y + if at == cord.lower { cord.length } else { 0 }
+    and if at == cord.lower { hole.at == part.shape.top_hole() }
+}
+
 pub type Mobile { pub readonly parts: List<Part>, pub readonly cords: List<Cord> }
   // The strings are numbered from 1. Each number is on two holes, and no hole has another number.
   claim every at, cord in @cords { cord.number == at + 1 }
   claim every number: Int {
     @parts.sum(part => holes_numbered(part, number))
       == if 1 <= number <= @cords.size { 2 } else { 0 }
+  }
+  // Every part but the first hangs by one string, from an earlier part.
+  claim @parts.size == @cords.size + 1
+  claim every cord in @cords { cord.upper < cord.lower and cord.lower == cord.number }
+  // So a number's two holes are on two different parts, which are those that its string joins.
+  claim every cord in @cords {
+    every at, part in @parts {
+      holes_numbered(part, cord.number) == if at == cord.upper or at == cord.lower { 1 } else { 0 }
+    }
+  }
+  // Each hole is where its string starts or ends.
+  claim every at, part in @parts {
+    every hole in part.holes {
+      1 <= hole.number <= @cords.size and is_tied(at, part, hole, @cords[hole.number - 1])
+    }
   }
 
 pub fn Mobile.new(kind: Kind, shape: Shape) -> Mobile {
