@@ -21,6 +21,9 @@ pub fn for_hierarchy(members: [Member], settings: Settings) -> Design {
   claim pieces.labels(result.mobile.parts.map(part => part.kind))
     == members.map(member => member.label)
 
+  // Each tag hangs below its parent's.
+  claim pieces.keeps_family(result.mobile.pieces(), members)
+
   all_pieces = pieces.for_hierarchy(members)
   layout = most_compact(all_pieces, settings)
   Design {
@@ -74,10 +77,13 @@ fn lay_out(all_pieces: [Piece], settings: Settings, height_price: HeightPrice?) 
 
 fn assemble(all_pieces: [Piece], fittings: [Fitting]) -> Mobile {
   claim result.parts.map(part => part.kind) == all_pieces.map(piece => piece.kind)
+  claim if all_pieces[0].parent is none { result.pieces() == all_pieces }
 
   var mobile = Mobile.new(all_pieces[0].kind, fittings[0].shape)
   var ties_used = List.filled(all_pieces.size, 0)
   for at in 1..all_pieces.size {
+    invariant if all_pieces[0].parent is none { mobile.pieces() == all_pieces[..at] }
+
     parent = all_pieces[at].parent else panic("only the ring has no parent")
     tie = fittings[parent].ties[ties_used[parent]]
     ties_used[parent] += 1

@@ -1,7 +1,7 @@
 // A finished mobile: its parts, and the numbered strings that join them.
 import ./branches { Shape, Tie }
 import ./geometry { Point }
-import ./pieces { Kind }
+import ./pieces { Kind, Piece }
 
 // `at` is in the coordinates of the part's shape.
 pub data Hole { at: Point, number: Int }
@@ -45,8 +45,15 @@ pub type Mobile { pub readonly parts: List<Part>, pub readonly cords: List<Cord>
     }
   }
 
+// What each part is, and which part its string hangs it from.
+pub spec fn Mobile.pieces(self) -> [Piece] {
+  [Piece { kind: @parts[0].kind, parent: none }]
+    + @cords.map(cord => Piece { kind: @parts[cord.lower].kind, parent: cord.upper })
+}
+
 pub fn Mobile.new(kind: Kind, shape: Shape) -> Mobile {
   claim result.parts.map(part => part.kind) == [kind]
+  claim result.pieces() == [Piece { kind, parent: none }]
 
   Mobile { parts: [Part { kind, shape, origin: Point { x: 0, y: 0 }, holes: [] }], cords: [] }
 }
@@ -54,6 +61,7 @@ pub fn Mobile.new(kind: Kind, shape: Shape) -> Mobile {
 // Adds a part, on a new string from the part at `upper`.
 pub fn Mobile.hang(edit self, kind: Kind, shape: Shape, upper: Size, tie: Tie) {
   claim @parts.map(part => part.kind) == (old @parts).map(part => part.kind) + [kind]
+  claim @pieces() == (old self).pieces() + [Piece { kind, parent: upper }]
 
   number = @cords.size + 1
   start = @parts[upper].origin.plus(tie.hole)
