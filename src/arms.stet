@@ -4,12 +4,13 @@
 // pivot, and the boss has the same weight on each side of it, so it doesn't tip the arm. The arch
 // and the boss keep the pivot above the holes that it carries, so a nudged arm swings back.
 import ./balance { Load, Materials, Weight }
-import ./geometry { Point, mm }
+import ./geometry { Length, Point, mm }
 
 // x is 0 at the arm's first hole, and `span` at its last. No part of the arm is above y = 0.
-pub data Bar { span: Int }
+pub data Bar { span: Length }
 
-pub data Arm { bar: Bar, pivot: Int, weight: Weight }
+pub type Arm { pub readonly bar: Bar, pub readonly pivot: Int, pub readonly weight: Weight }
+  claim 0 <= @pivot <= @bar.span
 
 // The boss's right half, as heights above the bar's top edge.
 const boss = [
@@ -51,8 +52,24 @@ fn Bar.half_length(self) -> Int { @span - @middle() + boss_half_width }
 
 // The height of the centre line, which is a parabola that falls by a tenth of the bar's length.
 fn Bar.centre_line(self, x: Int) -> Int {
+  claim result == boss_height + @half_depth() + fall(x - @middle(), @half_length())
+
   across = i128(x - @middle())
   boss_height + @half_depth() + Int(across * across / (5 * @half_length()))
+}
+
+spec fn fall(across: Int, half_length: Int) -> Int {
+  require half_length > 0
+  claim result >= 0
+
+  across * across / (5 * half_length)
+}
+
+proof fn ends_are_lowest(across: Int, end: Int, half_length: Int) {
+  require half_length > 0
+  claim if across.abs() <= end { fall(across, half_length) <= fall(end, half_length) }
+
+  prove if across.abs() <= end { across * across <= end * end }
 }
 
 pub fn Bar.area(self) -> Int {
@@ -86,6 +103,8 @@ spec fn tipping(arm: Arm, loads: [Load], sheet: Int) -> Int {
 
 // Each load is all that hangs from one hole, with its string. The first is at x = 0.
 pub fn carrying(loads: [Load], materials: Materials) -> Arm {
+  require loads.all(load => 0 <= load.x <= loads[loads.size - 1].x)
+
   // The pivot is within half a unit, or 0.005 mm, of the centre of all the weight.
   claim 2 * tipping(result, loads, materials.sheet).abs()
     <= balance.total_weight(loads) + result.weight
@@ -120,18 +139,37 @@ proof fn lightened(loads: [Load], lighter: [Load], less: Weight, pivot: Int) {
 // An upright cut through an arm: how far it goes above and below the centre line at x.
 data Section { x: Int, above: Int, below: Int }
 
+spec fn Bar.has_room_for(self, section: Section) -> Bool {
+  (section.x - @middle()).abs() <= @half_length() + @half_depth()
+    and 0 <= section.above <= @half_depth() + boss_height
+    and 0 <= section.below <= @half_depth()
+}
+
 // Returns the sections at which the outline bends, from left to right.
 fn Arm.sections(self) -> List<Section> {
+  claim every section in result { @bar.has_room_for(section) }
+
   depth = @bar.half_depth()
   left = @bar.middle() - @bar.half_length()
   right = @bar.middle() + @bar.half_length()
   var sections = List<Section>()
   for p in geometry.quarter_circle(depth) {
-    for x in [left - p.x, right + p.x] { sections.push(Section { x, above: p.y, below: p.y }) }
+    invariant every section in sections { @bar.has_room_for(section) }
+
+    for x in [left - p.x, right + p.x] {
+      invariant every section in sections { @bar.has_room_for(section) }
+
+      sections.push(Section { x, above: p.y, below: p.y })
+    }
   }
 
   for p in boss {
+    invariant every section in sections { @bar.has_room_for(section) }
+
+    prove 0 <= p.x <= boss_half_width and 0 <= p.y <= boss_height
     for x in [@pivot - p.x, @pivot + p.x] {
+      invariant every section in sections { @bar.has_room_for(section) }
+
       sections.push(Section { x, above: depth + p.y, below: depth })
     }
   }
@@ -139,19 +177,33 @@ fn Arm.sections(self) -> List<Section> {
   // Straight lines of this length stay within one unit of the parabola.
   step = (20 * @bar.half_length()).isqrt()
   for x in left..right by step {
+    invariant every section in sections { @bar.has_room_for(section) }
+
     if (x - @pivot).abs() > boss_half_width {
       sections.push(Section { x, above: depth, below: depth })
     }
   }
 
   sections.sort_by(section => section.x)
+  prove every section in sections { @bar.has_room_for(section) }
   sections.dedup()
   sections
 }
 
 // Both edges bend at the same sections, so arching the bar moves no weight sideways.
 pub fn Arm.outline(self) -> List<Point> {
+  claim every point in result {
+    (point.x - @pivot).abs() <= @radius() and 0 <= point.y <= @bar.height()
+  }
+
   sections = @sections()
+  spec end = @bar.half_length() + @bar.half_depth()
+  prove every s in sections {
+    fall(s.x - @bar.middle(), @bar.half_length()) <= fall(end, @bar.half_length())
+  } by {
+    ends_are_lowest(s.x - @bar.middle(), end, @bar.half_length())
+  }
+
   top = sections.map(s => Point { x: s.x, y: @bar.centre_line(s.x) - s.above })
   bottom = sections.map(s => Point { x: s.x, y: @bar.centre_line(s.x) + s.below })
   top + bottom[1..bottom.size - 1].reversed()

@@ -30,12 +30,24 @@ pub spec fn total_weight(loads: [Load]) -> Int { loads.sum(load => load.weight) 
 pub fn centre(loads: [Load]) -> Int {
   require loads.size > 0 and loads.all(load => load.weight > 0)
   claim -total_weight(loads) <= 2 * torque(loads, result) <= total_weight(loads)
+  claim loads.any(load => load.x <= result) and loads.any(load => load.x >= result)
 
   weight = loads.sum(load => load.weight)
   moment = loads.sum(load => load.weight * load.x)
   pivot = Int((2 * moment + weight).floor_div(2 * weight))
   proof torque_from_moment(loads, pivot)
+  proof one_sided(loads, pivot)
   pivot
+}
+
+// Loads that are all on one side of a pivot can't balance on it.
+proof fn one_sided(loads: [Load], pivot: Int) {
+  require every load in loads { load.weight > 0 }
+  claim if loads.size > 0 { total_weight(loads) > 0 }
+  claim if loads.all(load => load.x > pivot) { torque(loads, pivot) >= total_weight(loads) }
+  claim if loads.all(load => load.x < pivot) { torque(loads, pivot) <= -total_weight(loads) }
+
+  if loads.size > 0 { one_sided(loads[..loads.size - 1], pivot) }
 }
 
 proof fn torque_from_moment(loads: [Load], pivot: Int) {

@@ -11,6 +11,10 @@ pub data Settings { materials: Materials, text_size: Int, gap: Int }
 pub type Shape = tag(Tag) | arm(Arm)
 
 pub fn Shape.outline(self) -> List<Point> {
+  claim every point in result {
+    (point.x - @top_hole().x).abs() <= @radius() and 0 <= point.y <= @height()
+  }
+
   match self {
     :tag(tag) => tag.outline()
     :arm(arm) => arm.outline()
@@ -22,6 +26,21 @@ pub fn Shape.top_hole(self) -> Point {
   match self {
     :tag(_) => Point { x: 0, y: tags.hole_inset }
     :arm(arm) => arm.pivot_hole()
+  }
+}
+
+// How far the shape reaches to either side of its top hole.
+pub fn Shape.radius(self) -> Int {
+  match self {
+    :tag(tag) => tag.half_width
+    :arm(arm) => arm.radius()
+  }
+}
+
+pub fn Shape.height(self) -> Int {
+  match self {
+    :tag(tag) => tag.height
+    :arm(arm) => arm.bar.height()
   }
 }
 

@@ -1,6 +1,8 @@
 // Lengths are whole hundredths of a millimetre, so an outline is exactly what was weighed.
 pub const mm = 100
 
+pub type Length = Int where it >= 0
+
 // y grows downward, as it does in an SVG.
 pub data Point { x: Int, y: Int }
 
@@ -15,18 +17,26 @@ pub const hole_area = circle_area(hole_radius)
 const sines = [0, 1951, 3827, 5556, 7071, 8315, 9239, 9808, 10_000]
 
 // Returns points from (0, radius) to (radius, 0).
-pub fn quarter_circle(radius: Int) -> List<Point> {
+pub fn quarter_circle(radius: Length) -> List<Point> {
+  claim every point in result { 0 <= point.x <= radius and 0 <= point.y <= radius }
+
   List.filled_by(9, i => Point { x: radius * sines[i] / 10_000, y: radius * sines[8 - i] / 10_000 })
 }
 
 // Returns a clockwise outline, with the middle of its top edge at (0, 0).
-pub fn rounded_rectangle(half_width: Int, height: Int, radius: Int) -> List<Point> {
+pub fn rounded_rectangle(half_width: Int, height: Int, radius: Length) -> List<Point> {
+  require radius <= half_width and radius <= height
+  claim every point in result { point.x.abs() <= half_width and 0 <= point.y <= height }
+
   corner = quarter_circle(radius)
   inner = half_width - radius
   right = corner.map(p => Point { x: inner + p.x, y: radius - p.y })
     + corner.reversed().map(p => Point { x: inner + p.x, y: height - radius + p.y })
+  prove every p in right { 0 <= p.x <= half_width and 0 <= p.y <= height }
   var outline = right + right.reversed().map(p => Point { x: -p.x, y: p.y })
+  prove every p in outline { p.x.abs() <= half_width and 0 <= p.y <= height }
   outline.dedup()
+  prove every p in outline { p.x.abs() <= half_width and 0 <= p.y <= height }
   if inner == 0 { _ = outline.pop() }  // With no top edge, the last point repeats the first.
   outline
 }
