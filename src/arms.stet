@@ -95,21 +95,28 @@ pub fn Arm.radius(self) -> Int {
   (@pivot - @bar.middle()).abs() + @bar.half_length() + @bar.half_depth()
 }
 
+// The area that's left once the pivot hole is cut.
+pub spec fn Arm.area(self) -> Int { @bar.area() + boss_area - geometry.hole_area }
+
+// The moment of that area about the pivot. The boss and its hole are centred there, so have none.
+pub spec fn Arm.moment(self) -> Int { @bar.area() * (@bar.middle() - @pivot) }
+
 // How hard the loads and the bar, less what's cut out for its holes, tip the arm about its pivot.
-spec fn tipping(arm: Arm, loads: [Load], sheet: Int) -> Int {
+pub spec fn tipping(arm: Arm, loads: [Load], sheet: Int) -> Int {
   loads.sum(load => (load.weight - sheet * geometry.hole_area) * (load.x - arm.pivot))
-    + sheet * arm.bar.area() * (arm.bar.middle() - arm.pivot)
+    + sheet * arm.moment()
 }
 
-// Each load is all that hangs from one hole, with its string. The first is at x = 0.
-pub fn carrying(loads: [Load], materials: Materials) -> Arm {
-  require loads.all(load => 0 <= load.x <= loads[loads.size - 1].x)
+// Each load is all that hangs from one hole, with its string.
+pub fn carrying(bar: Bar, loads: [Load], materials: Materials) -> Arm {
+  require loads.all(load => 0 <= load.x <= bar.span)
+  claim result.bar == bar
+  claim result.weight == materials.sheet * (result.area() - loads.size * geometry.hole_area)
 
   // The pivot is within half a unit, or 0.005 mm, of the centre of all the weight.
   claim 2 * tipping(result, loads, materials.sheet).abs()
     <= balance.total_weight(loads) + result.weight
 
-  bar = Bar { span: loads[loads.size - 1].x }
   bar_area = bar.area()
   hole = materials.hole_weight()
   at_holes = loads.map(load => Load { x: load.x, weight: load.weight - hole })

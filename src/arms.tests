@@ -5,14 +5,14 @@ const plywood = Materials { sheet: 1800, string: 0 }
 
 test "equal loads balance in the middle" {
   loads = [Load { x: 0, weight: gram }, Load { x: 100 * mm, weight: gram }]
-  expect carrying(loads, plywood).pivot == 50 * mm
+  expect carrying(Bar { span: 100 * mm }, loads, plywood).pivot == 50 * mm
 }
 
 test "the arm's own weight pulls the pivot toward its middle" {
   // The loads alone balance at 25 mm. The bar adds 2.2644 g at 50 mm, and each hole takes away
   // 0.0057 g, which gives 212.65 g mm over 6.253 g.
   loads = [Load { x: 0, weight: 3 * gram }, Load { x: 100 * mm, weight: gram }]
-  expect carrying(loads, plywood).pivot == 3401
+  expect carrying(Bar { span: 100 * mm }, loads, plywood).pivot == 3401
 }
 
 type Spacing = Int where 1200 <= it <= 100_000
@@ -34,7 +34,7 @@ test "the outline that's cut is the arm that was balanced" (
   rest: List<(Spacing, Grams)>,
 ) {
   loads = row(first, [second] + rest)
-  arm = carrying(loads, plywood)
+  arm = carrying(Bar { span: loads[loads.size - 1].x }, loads, plywood)
   outline = arm.outline()
   holes = loads.map(load => arm.bar.hole(load.x)) + [arm.pivot_hole()]
   cut = measure.mass(outline, holes)

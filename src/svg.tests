@@ -42,6 +42,6 @@ type Grams = Int where 1 <= it <= 10_000
 test "the numbers fit on an arm, wherever its pivot is" (spacing: [Spacing; 2], grams: [Grams; 3]) {
   places = [0, spacing[0], spacing[0] + spacing[1]]
   loads = List.filled_by(3, at => Load { x: places[at], weight: grams[at] * gram })
-  arm = arms.carrying(loads, Materials { sheet: 300, string: 0 })
+  arm = arms.carrying(arms.Bar { span: places[2] }, loads, Materials { sheet: 300, string: 0 })
   expect_legible(:arm(arm), places.map(x => arm.bar.hole(x)) + [arm.pivot_hole()])
 }
