@@ -1,20 +1,49 @@
 // Designs a mobile, by working upward from the lowest tags.
+part proofs/design
+
 import ./balance { Weight }
 import ./branches { Branch, Settings, Shape, Tie }
 import ./hierarchy { Member }
 import ./mobiles { Mobile }
-import ./pieces { Piece }
+import ./physics
+import ./pieces { Kind, Piece }
 import ./search { HeightPrice }
 import ./tags
 
 // The mobile turns inside a cylinder of this width and height.
 pub data Design { mobile: Mobile, width: Int, height: Int, weight: Weight }
 
-// What's kept of a branch once it's been hung from its parent.
-data Fitting { shape: Shape, ties: List<Tie> }
+// What's kept of a branch once it's been hung from its parent. The proofs remember the rest.
+data Fitting {
+  shape: Shape,
+  ties: List<Tie>,
+  branch: ProofOnly<Branch>,
+  children: ProofOnly<List<Branch>>,
+}
 
 // There's a fitting for each piece. `whole` is the ring's branch.
 data Layout { fittings: List<Fitting>, whole: Branch }
+
+spec fn is_sound(fitting: Fitting, settings: Settings) -> Bool {
+  fitting.shape == fitting.branch.shape
+    and fitting.ties == fitting.branch.ties
+    and branches.is_balanced(fitting.branch, fitting.children, settings.materials)
+}
+
+// Each piece's branch was made from the branches of its own children, in their order.
+spec fn is_laid_out(fittings: [Fitting], all_pieces: [Piece], settings: Settings) -> Bool {
+  fittings.size == all_pieces.size
+    and every at, fitting in fittings {
+      is_sound(fitting, settings) and fitting.children.size == pieces.count_below(all_pieces, at)
+    }
+    and every at, piece in all_pieces {
+      if piece.parent is some(parent) {
+        parent < at
+          and fittings[parent].children.get(pieces.count_below(all_pieces[..at], parent))
+            == fittings[at].branch
+      }
+    }
+}
 
 pub fn for_hierarchy(members: [Member], settings: Settings) -> Design {
   // There's one tag for each name, and no other tag.
@@ -24,10 +53,16 @@ pub fn for_hierarchy(members: [Member], settings: Settings) -> Design {
   // Each tag hangs below its parent's.
   claim pieces.keeps_family(result.mobile.pieces(), members)
 
+  // Every part hangs level, and the weight that's reported is that of the whole mobile.
+  claim physics.hangs_level(result.mobile, settings.materials)
+  claim result.weight == physics.weight_from(result.mobile, 0, settings.materials)
+
   all_pieces = pieces.for_hierarchy(members)
   layout = most_compact(all_pieces, settings)
+  mobile = assemble(all_pieces, layout.fittings)
+  proof level_from(mobile, layout.fittings, all_pieces, settings, 0)
   Design {
-    mobile: assemble(all_pieces, layout.fittings),
+    mobile,
     width: layout.whole.sweep.width(),
     height: layout.whole.sweep.height(),
     weight: layout.whole.weight,
@@ -39,6 +74,10 @@ pub fn for_hierarchy(members: [Member], settings: Settings) -> Design {
 const height_prices: List<HeightPrice> = [12, 25, 50, 100, 200]
 
 fn most_compact(all_pieces: [Piece], settings: Settings) -> Layout {
+  proved require pieces.is_tree(all_pieces)
+  claim is_laid_out(result.fittings, all_pieces, settings)
+  claim result.whole == result.fittings[0].branch
+
   var best = lay_out(all_pieces, settings, none)
   for price in height_prices {
     layout = lay_out(all_pieces, settings, price)
@@ -52,22 +91,63 @@ fn Layout.size(self) -> i128 { i128(@whole.sweep.width()) * @whole.sweep.height(
 
 // With no price there's no search, and each arm's children hang level, in their own order.
 fn lay_out(all_pieces: [Piece], settings: Settings, height_price: HeightPrice?) -> Layout {
+  proved require pieces.is_tree(all_pieces)
+  claim is_laid_out(result.fittings, all_pieces, settings)
+  claim result.whole == result.fittings[0].branch
+
   // A piece comes after its parent, so going backward finishes its children before it.
   var finished_children = List.filled(all_pieces.size, List<Branch>()), fittings = List<Fitting>()
   for at, piece in reverse all_pieces {
-    var children = replace(edit finished_children[at], [])
-    children.reverse()
-    branch = match piece.kind {
-      :ring => branches.from_tag(tags.ring, children.first(), settings)
-      :tag(label) => {
-        tag = tags.for_label(label, settings.text_size, has_lower_hole: not children.is_empty())
-        branches.from_tag(tag, children.first(), settings)
-      }
-      :arm if height_price is some(price) => search.best_branch(children, settings, price)
-      :arm => branches.from_arm(children, branches.level_row(children.size), settings)
+    spec last = all_pieces.size - 1
+
+    invariant at > 0
+      and fittings.size == all_pieces.size - at
+      and finished_children.size == all_pieces.size
+    invariant every parent in 0..at {
+      finished_children[parent].size == pieces.count_below(all_pieces[at..], parent)
     }
 
-    fittings.push(Fitting { shape: branch.shape, ties: branch.ties })
+    invariant every done in at..all_pieces.size {
+      is_sound(fittings[last - done], settings)
+        and fittings[last - done].children.size == pieces.count_below(all_pieces, done)
+    }
+
+    invariant every done in at..all_pieces.size {
+      if all_pieces[done].parent is some(parent) and parent < at {
+        finished_children[parent].get(pieces.count_below(all_pieces[done + 1..], parent))
+          == fittings[last - done].branch
+      }
+    }
+
+    invariant every done in at..all_pieces.size {
+      if all_pieces[done].parent is some(parent) and parent >= at {
+        fittings[last - parent].children.get(pieces.count_below(all_pieces[..done], parent))
+          == fittings[last - done].branch
+      }
+    }
+
+    proof children_come_later(all_pieces, at)
+    prove every child in at + 1..all_pieces.size {
+      if all_pieces[child].parent == at {
+        pieces.count_below(all_pieces, at)
+          == pieces.count_below(all_pieces[..child], at)
+            + 1
+            + pieces.count_below(all_pieces[child + 1..], at)
+      }
+    } by {
+      siblings_around(all_pieces, child, at)
+    }
+
+    var children = replace(edit finished_children[at], [])
+    children.reverse()
+    branch = branch_for(piece.kind, children, settings, height_price)
+    fittings.push(Fitting {
+      shape: branch.shape,
+      ties: branch.ties,
+      branch: proof_only(branch),
+      children: proof_only(children),
+    })
+
     parent = piece.parent else return Layout { fittings: fittings.reversed(), whole: branch }
     finished_children[parent].push(branch)
   }
@@ -75,14 +155,52 @@ fn lay_out(all_pieces: [Piece], settings: Settings, height_price: HeightPrice?) 
   panic("the ring has no parent")
 }
 
+fn branch_for(
+  kind: Kind,
+  children: [Branch],
+  settings: Settings,
+  height_price: HeightPrice?,
+) -> Branch {
+  require kind is :arm or children.size <= 1
+  claim branches.is_balanced(result, children, settings.materials)
+
+  match kind {
+    :ring => branches.from_tag(tags.ring, children.first(), settings)
+    :tag(label) => {
+      tag = tags.for_label(label, settings.text_size, has_lower_hole: not children.is_empty())
+      branches.from_tag(tag, children.first(), settings)
+    }
+    :arm if height_price is some(price) => search.best_branch(children, settings, price)
+    :arm => branches.from_arm(children, branches.level_row(children.size), settings)
+  }
+}
+
+// Each part has its fitting's shape, and its strings are at that fitting's ties, in order.
+spec fn is_assembled(mobile: Mobile, fittings: [Fitting], all_pieces: [Piece]) -> Bool {
+  mobile.parts.size <= min(fittings.size, all_pieces.size)
+    and every at, part in mobile.parts { part.shape == fittings[at].shape }
+    and every cord in mobile.cords {
+      origin = mobile.parts[cord.upper].origin
+      all_pieces[cord.lower].parent == cord.upper
+        and fittings[cord.upper].ties.get(pieces.count_below(all_pieces[..cord.lower], cord.upper))
+          is some(tie)
+        and cord.length == tie.length
+        and cord.start.x == origin.x + tie.hole.x
+        and cord.start.y == origin.y + tie.hole.y
+    }
+}
+
 fn assemble(all_pieces: [Piece], fittings: [Fitting]) -> Mobile {
+  proved require pieces.is_tree(all_pieces)
   claim result.parts.map(part => part.kind) == all_pieces.map(piece => piece.kind)
-  claim if all_pieces[0].parent is none { result.pieces() == all_pieces }
+  claim result.pieces() == all_pieces and is_assembled(result, fittings, all_pieces)
 
   var mobile = Mobile.new(all_pieces[0].kind, fittings[0].shape)
   var ties_used = List.filled(all_pieces.size, 0)
   for at in 1..all_pieces.size {
-    invariant if all_pieces[0].parent is none { mobile.pieces() == all_pieces[..at] }
+    invariant mobile.pieces() == all_pieces[..at] and mobile.parts.size == at
+    invariant is_assembled(mobile, fittings, all_pieces)
+    invariant every upper, used in ties_used { used == pieces.count_below(all_pieces[..at], upper) }
 
     parent = all_pieces[at].parent else panic("only the ring has no parent")
     tie = fittings[parent].ties[ties_used[parent]]

@@ -20,6 +20,16 @@ pub spec fn labels(kinds: [Kind]) -> [Label] {
   labels(kinds[..kinds.size - 1]) + if last is :tag(label) { [label] } else { [] }
 }
 
+pub spec fn is_tree(pieces: [Piece]) -> Bool {
+  pieces.size > 0 and every at, piece in pieces {
+    if piece.parent is some(parent) { parent < at } else { at == 0 }
+  }
+}
+
+pub spec fn count_below(pieces: [Piece], parent: Int) -> Int {
+  pieces.count(piece => piece.parent == parent)
+}
+
 // The positions of the pieces that are tags.
 spec fn tag_places(pieces: [Piece]) -> [Int] {
   claim every at in result { 0 <= at < pieces.size }
@@ -50,7 +60,7 @@ pub spec fn keeps_family(pieces: [Piece], members: [Member]) -> Bool {
 // The names at the top hang from the ring in the same way.
 pub fn for_hierarchy(members: [Member]) -> List<Piece> {
   claim labels(result.map(piece => piece.kind)) == members.map(member => member.label)
-  claim keeps_family(result, members)
+  claim is_tree(result) and keeps_family(result, members)
 
   var child_counts = List.filled(members.size, 0), top_count = 0
   for member in members {
@@ -63,7 +73,7 @@ pub fn for_hierarchy(members: [Member]) -> List<Piece> {
   for at, member in members {
     invariant labels(pieces.map(piece => piece.kind)) == members[..at].map(each => each.label)
     invariant keeps_family(pieces, members[..at]) and carries_for(pieces, top_carrier, 0)
-    invariant carriers.size == at
+    invariant carriers.size == at and is_tree(pieces)
     invariant every i, each in carriers { carries_for(pieces, each, tag_places(pieces)[i]) }
     invariant every member_before in members[..at] {
       if member_before.parent is some(p) { p < at }
@@ -81,6 +91,7 @@ pub fn for_hierarchy(members: [Member]) -> List<Piece> {
 fn add_carrier(edit pieces: List<Piece>, child_count: Int) -> Size {
   claim labels(pieces.map(piece => piece.kind)) == labels((old pieces).map(piece => piece.kind))
   claim (old pieces).is_prefix_of(pieces) and tag_places(pieces) == tag_places(old pieces)
+  claim if is_tree(old pieces) { is_tree(pieces) }
   claim if old pieces.size > 0 { carries_for(pieces, result, old pieces.size - 1) }
 
   if child_count >= 2 { add(edit pieces, :arm, pieces.size - 1) }
