@@ -156,6 +156,9 @@ pub fn from_arm(children: [Branch], row: [Slot], settings: Settings) -> Branch {
 
   arm = arms.carrying(bar, loads, settings.materials)
   var sweep = sweeps.of_part(arm.radius(), bar.height(), settings.gap)
+
+  // Between the arm and its children there are only strings, which swing round with it.
+  sweep.radii.grow_to(first_layer, max(arm.pivot, bar.span - arm.pivot))
   for at, child_sweep in lowered {
     sweep.cover(child_sweep, first_layer, (places[at] - arm.pivot).abs())
   }

@@ -28,3 +28,10 @@ test "a row's order and drops decide where each child is tied" {
   expect staggered.ties[1].length == staggered.ties[0].length + 35 * mm
   expect staggered.sweep.width() == 70 * mm
 }
+
+test "an arm's sweep takes in its strings, in the room that's left for knots" {
+  close = Settings { ..settings, gap: each(2, 5, 10, 15, 40) * mm }
+  branch = from_arm(List.filled(2, from_tag(card, none, close)), level_row(2), close)
+  string_offset = (40 * mm + close.gap) / 2
+  expect branch.sweep.radii.all(radius => radius >= string_offset)
+}
