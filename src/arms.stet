@@ -4,10 +4,10 @@
 // pivot, and the boss has the same weight on each side of it, so it doesn't tip the arm. The arch
 // and the boss keep the pivot above the holes that it carries, so a nudged arm swings back.
 import ./balance { Load, Materials, Weight }
-import ./geometry { Length, Point, mm }
+import ./geometry { Point, mm }
 
 // x is 0 at the arm's first hole, and `span` at its last. No part of the arm is above y = 0.
-pub data Bar { span: Length }
+pub data Bar { span: Size }
 
 pub type Arm { pub readonly bar: Bar, pub readonly pivot: Int, pub readonly weight: Weight }
   claim 0 <= @pivot <= @bar.span
@@ -77,16 +77,40 @@ pub fn Bar.area(self) -> Int {
   4 * @half_length() * @half_depth() + ends
 }
 
+// These two are for claims, which need values that can't overflow.
+pub spec fn Bar.exact_height(self) -> Int {
+  boss_height + 2 * @half_depth() + fall(@half_length() + @half_depth(), @half_length())
+}
+
+pub spec fn Arm.exact_pivot_y(self) -> Int {
+  claim 0 <= result <= @bar.exact_height()
+
+  proof ends_are_lowest(
+    @pivot - @bar.middle(),
+    @bar.half_length() + @bar.half_depth(),
+    @bar.half_length(),
+  )
+
+  (boss_height + fall(@pivot - @bar.middle(), @bar.half_length()) - 9 * mm / 2).ceil_div(mm) * mm
+}
+
 pub fn Bar.height(self) -> Int {
+  claim result == @exact_height()
+
   @centre_line(@middle() + @half_length() + @half_depth()) + @half_depth()
 }
 
 // Holes are at whole millimetres down the arm, so that the strings are whole millimetres long.
 pub fn Bar.hole(self, x: Int) -> Point {
+  claim result.x == x and if 0 <= x <= @span { 0 <= result.y <= @exact_height() }
+
+  proof ends_are_lowest(x - @middle(), @half_length() + @half_depth(), @half_length())
   Point { x, y: (@centre_line(x) + @half_depth() - 4 * mm).round_up(mm) }
 }
 
 pub fn Arm.pivot_hole(self) -> Point {
+  claim result.x == @pivot and result.y == @exact_pivot_y()
+
   Point { x: @pivot, y: (@bar.centre_line(@pivot) - @bar.half_depth() - 9 * mm / 2).round_up(mm) }
 }
 
@@ -200,7 +224,7 @@ fn Arm.sections(self) -> List<Section> {
 // Both edges bend at the same sections, so arching the bar moves no weight sideways.
 pub fn Arm.outline(self) -> List<Point> {
   claim every point in result {
-    (point.x - @pivot).abs() <= @radius() and 0 <= point.y <= @bar.height()
+    (point.x - @pivot).abs() <= @radius() and 0 <= point.y <= @bar.exact_height()
   }
 
   sections = @sections()

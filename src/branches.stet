@@ -1,18 +1,20 @@
 // Hangs finished branches from a tag or an arm, which makes a larger branch.
+part branch_rules, proofs/branches
+
 import ./arms { Arm, Bar }
 import ./balance { Load, Materials, Weight }
-import ./geometry { Point, mm }
+import ./geometry { Length, Point, mm }
 import ./sweeps { Sweep }
 import ./tags { Tag }
 
 // `gap` is the least room between any two things that turn.
-pub data Settings { materials: Materials, text_size: Int, gap: Int }
+pub data Settings { materials: Materials, text_size: Int, gap: Length }
 
 pub type Shape = tag(Tag) | arm(Arm)
 
 pub fn Shape.outline(self) -> List<Point> {
   claim every point in result {
-    (point.x - @top_hole().x).abs() <= @radius() and 0 <= point.y <= @height()
+    (point.x - @axis()).abs() <= @radius() and 0 <= point.y <= @height()
   }
 
   match self {
@@ -23,6 +25,8 @@ pub fn Shape.outline(self) -> List<Point> {
 
 // The hole that the shape hangs by.
 pub fn Shape.top_hole(self) -> Point {
+  claim result.x == @axis() and result.y == @top_hole_y()
+
   match self {
     :tag(_) => Point { x: 0, y: tags.hole_inset }
     :arm(arm) => arm.pivot_hole()
@@ -30,17 +34,17 @@ pub fn Shape.top_hole(self) -> Point {
 }
 
 // How far the shape reaches to either side of its top hole.
-pub fn Shape.radius(self) -> Int {
+pub spec fn Shape.radius(self) -> Int {
   match self {
     :tag(tag) => tag.half_width
     :arm(arm) => arm.radius()
   }
 }
 
-pub fn Shape.height(self) -> Int {
+pub spec fn Shape.height(self) -> Int {
   match self {
     :tag(tag) => tag.height
-    :arm(arm) => arm.bar.height()
+    :arm(arm) => arm.bar.exact_height()
   }
 }
 
@@ -49,6 +53,15 @@ pub spec fn Shape.axis(self) -> Int {
   match self {
     :tag(_) => 0
     :arm(arm) => arm.pivot
+  }
+}
+
+pub spec fn Shape.top_hole_y(self) -> Int {
+  claim 0 <= result <= @height()
+
+  match self {
+    :tag(_) => tags.hole_inset
+    :arm(arm) => arm.exact_pivot_y()
   }
 }
 
@@ -72,7 +85,8 @@ pub spec fn Shape.moment(self) -> Int {
 pub data Tie { hole: Point, length: Int }
 
 // A part with all that hangs below it. There's a tie for each child, in the children's order.
-pub data Branch { shape: Shape, ties: List<Tie>, sweep: Sweep, weight: Weight } where weight > 0
+pub data Branch { shape: Shape, ties: List<Tie>, sweep: Sweep, weight: Weight }
+  where weight > 0 and sweep.radii.size > 0
 
 // A child's place in the row below an arm. `drop` is how many layers lower it hangs than it has to.
 pub data Slot { child: Size, drop: Size }
@@ -92,23 +106,8 @@ fn Branch.weight_on(self, tie: Tie, materials: Materials) -> Weight {
   @weight + materials.string_weight(tie.length)
 }
 
-// What a child adds to its parent's branch: its weight and its string's, less the hole for that.
-pub spec fn pull(child: Branch, tie: Tie, materials: Materials) -> Int {
-  child.weight + tie.length * materials.string * 100 - materials.sheet * geometry.hole_area
-}
-
-// The branch weighs what its part, its strings and its children do, and it hangs level.
-pub spec fn is_balanced(branch: Branch, children: [Branch], materials: Materials) -> Bool {
-  if branch.ties.size != children.size { return false }
-  (shape, ties, all) = (branch.shape, branch.ties, range_list(0, children.size))
-  weight = all.sum(at => pull(children[at], ties[at], materials))
-  torque = all.sum(at => pull(children[at], ties[at], materials) * (ties[at].hole.x - shape.axis()))
-  branch.weight == materials.sheet * shape.area() + weight
-    and 2 * (materials.sheet * shape.moment() + torque).abs() <= branch.weight
-}
-
 pub fn from_tag(tag: Tag, child: read Branch?, settings: Settings) -> Branch {
-  claim is_balanced(result, if child is some(only) { [only] } else { [] }, settings.materials)
+  claim is_sound(result, if child is some(only) { [only] } else { [] }, settings)
 
   materials = settings.materials
   var branch = Branch {
@@ -132,38 +131,108 @@ pub fn from_tag(tag: Tag, child: read Branch?, settings: Settings) -> Branch {
 // `row` has a slot for each child, from left to right.
 pub fn from_arm(children: [Branch], row: [Slot], settings: Settings) -> Branch {
   require row.size == children.size
-  claim is_balanced(result, children, settings.materials)
+  claim is_sound(result, children, settings)
 
   lowered = row.map(slot => children[slot.child].sweep.lowered(slot.drop))
   places = sweeps.space_out(lowered, settings.gap)
   bar = Bar { span: places[places.size - 1] }
   first_layer = first_layer_below(bar.height(), settings)
 
-  var ties = List<Tie>(), loads = List<Load>()
-  for number, at in slots_of_children(row) {
-    invariant ties.size == number and loads.size == number
-    invariant every i, load in loads {
-      load.x == ties[i].hole.x
-        and load.weight - settings.materials.sheet * geometry.hole_area
-          == pull(children[i], ties[i], settings.materials)
+  slots = slots_of_children(row)
+  var ties = List<Tie>()
+  for number, at in slots {
+    invariant ties.size == number
+    invariant every i, tie in ties {
+      tie.hole.x == places[slots[i]]
+        and (if 0 <= tie.hole.x <= bar.span { 0 <= tie.hole.y <= bar.exact_height() })
+        and is_placed(children[i], tie, lowered[slots[i]], first_layer)
     }
 
-    child = children[number]
-    tie = child.tied_to(bar.hole(places[at]), first_layer + row[at].drop)
+    tie = children[number].tied_to(bar.hole(places[at]), first_layer + row[at].drop)
+    proof placed(children[number], tie, lowered[at], first_layer, row[at].drop)
     ties.push(tie)
-    loads.push(Load { x: places[at], weight: child.weight_on(tie, settings.materials) })
   }
 
-  arm = arms.carrying(bar, loads, settings.materials)
-  var sweep = sweeps.of_part(arm.radius(), bar.height(), settings.gap)
+  (arm, weight) = balance_arm(bar, children, ties, settings.materials)
+  sweep = sweep_of_arm(arm, lowered, places, first_layer, settings.gap)
+  prove every i, child in children { hangs_below(:arm(arm), child, ties[i], settings.gap) }
+  prove every i, child in children { sweeps_child(sweep, arm.pivot, child, ties[i]) } by {
+    child_is_swept(sweep, arm.pivot, child, ties[i], lowered[slots[i]], first_layer)
+  }
+
+  prove every a in 0..ties.size {
+    every b in 0..ties.size {
+      if a != b {
+        stay_apart(children[a], ties[a], children[b], ties[b], settings.gap)
+      }
+    }
+  } by {
+    children_stay_apart(
+      children[a],
+      ties[a],
+      lowered[slots[a]],
+      children[b],
+      ties[b],
+      lowered[slots[b]],
+      first_layer,
+      settings.gap,
+    )
+  }
+
+  Branch { shape: :arm(arm), ties, sweep, weight }
+}
+
+// Returns the arm that balances the children, and the weight of it and them.
+fn balance_arm(bar: Bar, children: [Branch], ties: [Tie], materials: Materials) -> (Arm, Weight) {
+  require ties.size == children.size
+  claim result.0.bar == bar and every tie in ties { 0 <= tie.hole.x <= bar.span }
+  claim balances(:arm(result.0), ties, children, result.1, materials)
+
+  var loads = List<Load>()
+  for at, tie in ties {
+    invariant loads.size == at
+    invariant every i, load in loads {
+      load.x == ties[i].hole.x
+        and load.weight - materials.sheet * geometry.hole_area
+          == pull(children[i], ties[i], materials)
+    }
+
+    loads.push(Load { x: tie.hole.x, weight: children[at].weight_on(tie, materials) })
+  }
+
+  arm = arms.carrying(bar, loads, materials)
+  prove every at, tie in ties { loads[at].x == tie.hole.x }
+  (arm, arm.weight + loads.sum(load => load.weight))
+}
+
+// The row's sweeps start at `first_layer`, and their strings are at `places`.
+fn sweep_of_arm(arm: Arm, row: [Sweep], places: [Int], first_layer: Size, gap: Length) -> Sweep {
+  require places.size == row.size
+  spec outermost = max(arm.pivot, arm.bar.span - arm.pivot)
+  claim sweeps_part(result, :arm(arm), gap)
+  claim result.radii.size >= first_layer
+    and every layer in 0..first_layer { result.radii[layer] >= outermost }
+  claim every at, inner in row {
+    sweeps.covers(result, inner, first_layer, (places[at] - arm.pivot).abs())
+  }
+
+  var sweep = sweeps.of_part(arm.radius(), arm.bar.height(), gap)
 
   // Between the arm and its children there are only strings, which swing round with it.
-  sweep.radii.grow_to(first_layer, max(arm.pivot, bar.span - arm.pivot))
-  for at, child_sweep in lowered {
-    sweep.cover(child_sweep, first_layer, (places[at] - arm.pivot).abs())
+  sweep.radii.grow_to(first_layer, max(arm.pivot, arm.bar.span - arm.pivot))
+  spec start = sweep
+  prove sweeps_part(start, :arm(arm), gap)
+  prove every layer in 0..first_layer { start.radii[layer] >= outermost }
+  for at, inner in row {
+    invariant sweeps.covers(sweep, start, 0, 0)
+    invariant every i in 0..at {
+      sweeps.covers(sweep, row[i], first_layer, (places[i] - arm.pivot).abs())
+    }
+
+    sweep.cover(inner, first_layer, (places[at] - arm.pivot).abs())
   }
 
-  Branch { shape: :arm(arm), ties, sweep, weight: arm.weight + loads.sum(load => load.weight) }
+  sweep
 }
 
 // Returns the position in the row of each child.

@@ -27,14 +27,15 @@ data Layout { fittings: List<Fitting>, whole: Branch }
 spec fn is_sound(fitting: Fitting, settings: Settings) -> Bool {
   fitting.shape == fitting.branch.shape
     and fitting.ties == fitting.branch.ties
-    and branches.is_balanced(fitting.branch, fitting.children, settings.materials)
+    and branches.is_sound(fitting.branch, fitting.children, settings)
 }
 
 // Each piece's branch was made from the branches of its own children, in their order.
 spec fn is_laid_out(fittings: [Fitting], all_pieces: [Piece], settings: Settings) -> Bool {
   fittings.size == all_pieces.size
+    and every fitting in fittings { is_sound(fitting, settings) }
     and every at, fitting in fittings {
-      is_sound(fitting, settings) and fitting.children.size == pieces.count_below(all_pieces, at)
+      fitting.children.size == pieces.count_below(all_pieces, at)
     }
     and every at, piece in all_pieces {
       if piece.parent is some(parent) {
@@ -98,56 +99,24 @@ fn lay_out(all_pieces: [Piece], settings: Settings, height_price: HeightPrice?) 
   // A piece comes after its parent, so going backward finishes its children before it.
   var finished_children = List.filled(all_pieces.size, List<Branch>()), fittings = List<Fitting>()
   for at, piece in reverse all_pieces {
-    spec last = all_pieces.size - 1
+    invariant at > 0 and is_done_from(at, all_pieces, fittings, finished_children)
+    invariant every fitting in fittings { is_sound(fitting, settings) }
 
-    invariant at > 0
-      and fittings.size == all_pieces.size - at
-      and finished_children.size == all_pieces.size
-    invariant every parent in 0..at {
-      finished_children[parent].size == pieces.count_below(all_pieces[at..], parent)
-    }
-
-    invariant every done in at..all_pieces.size {
-      is_sound(fittings[last - done], settings)
-        and fittings[last - done].children.size == pieces.count_below(all_pieces, done)
-    }
-
-    invariant every done in at..all_pieces.size {
-      if all_pieces[done].parent is some(parent) and parent < at {
-        finished_children[parent].get(pieces.count_below(all_pieces[done + 1..], parent))
-          == fittings[last - done].branch
-      }
-    }
-
-    invariant every done in at..all_pieces.size {
-      if all_pieces[done].parent is some(parent) and parent >= at {
-        fittings[last - parent].children.get(pieces.count_below(all_pieces[..done], parent))
-          == fittings[last - done].branch
-      }
-    }
-
-    proof children_come_later(all_pieces, at)
-    prove every child in at + 1..all_pieces.size {
-      if all_pieces[child].parent == at {
-        pieces.count_below(all_pieces, at)
-          == pieces.count_below(all_pieces[..child], at)
-            + 1
-            + pieces.count_below(all_pieces[child + 1..], at)
-      }
-    } by {
-      siblings_around(all_pieces, child, at)
-    }
-
+    proof siblings_add_up(all_pieces, at)
     var children = replace(edit finished_children[at], [])
     children.reverse()
     branch = branch_for(piece.kind, children, settings, height_price)
-    fittings.push(Fitting {
+    fitting = Fitting {
       shape: branch.shape,
       ties: branch.ties,
       branch: proof_only(branch),
       children: proof_only(children),
-    })
+    }
 
+    prove is_sound(fitting, settings) by { unfold is_sound(fitting, settings) }
+    fittings.push(fitting)
+    prove every each in fittings { is_sound(each, settings) }
+    proof reversed_are_sound(fittings, settings)
     parent = piece.parent else return Layout { fittings: fittings.reversed(), whole: branch }
     finished_children[parent].push(branch)
   }
@@ -162,7 +131,7 @@ fn branch_for(
   height_price: HeightPrice?,
 ) -> Branch {
   require kind is :arm or children.size <= 1
-  claim branches.is_balanced(result, children, settings.materials)
+  claim branches.is_sound(result, children, settings)
 
   match kind {
     :ring => branches.from_tag(tags.ring, children.first(), settings)

@@ -19,7 +19,9 @@ spec fn holes_numbered(part: Part, number: Int) -> Int {
 spec fn is_tied(at: Int, part: Part, hole: Hole, cord: Cord) -> Bool {
   part.origin.x + hole.at.x == cord.start.x
     and part.origin.y + hole.at.y == cord.start.y + if at == cord.lower { cord.length } else { 0 }
-    and if at == cord.lower { hole.at == part.shape.top_hole() }
+    and if at == cord.lower {
+      hole.at.x == part.shape.axis() and hole.at.y == part.shape.top_hole_y()
+    }
 }
 
 pub type Mobile { pub readonly parts: List<Part>, pub readonly cords: List<Cord> }

@@ -1,17 +1,17 @@
 // The space that a branch sweeps out as it turns on its string, and all its own branches turn on
 // theirs. It's a stack of discs around the string, one for each layer of height.
-import ./geometry { mm }
+import ./geometry { Length, mm }
 
 pub const layer_height = 5 * mm
 
 // The radius of each disc, from the top down. It's 0 where there's only the string.
-pub data Sweep { radii: List<Int> = [] }
+pub data Sweep { radii: List<Length> = [] }
 
 pub fn layers_in(height: Int) -> Size { height.ceil_div(layer_height) }
 
 // The sweep of one part. It takes in the gap below the part too, so parts that have no layer in
 // common are at least that far apart.
-pub fn of_part(radius: Int, height: Int, gap: Int) -> Sweep {
+pub fn of_part(radius: Length, height: Int, gap: Int) -> Sweep {
   claim result.radii.size * layer_height >= height + gap
   claim every disc in result.radii { disc == radius }
 
@@ -22,9 +22,24 @@ pub fn Sweep.width(self) -> Int { 2 * (@radii.max() else 0) }
 
 pub fn Sweep.height(self) -> Int { @radii.size * layer_height }
 
+// The radius at `y` below the sweep's top. Above that there's only the string.
+pub spec fn Sweep.radius_at(self, y: Int) -> Int {
+  claim result >= 0
+
+  if 0 <= y < @height() { @radii[y / layer_height] } else { 0 }
+}
+
+pub spec fn is_lowered(lowered: Sweep, sweep: Sweep, layers: Int) -> Bool {
+  lowered.radii.size == layers + sweep.radii.size and every y in 0..lowered.height() {
+    lowered.radius_at(y) == sweep.radius_at(y - layers * layer_height)
+  }
+}
+
 // The same branch on a string that's longer by this many layers.
 pub fn Sweep.lowered(self, layers: Size) -> Sweep {
-  Sweep { radii: List.filled(layers, 0) + @radii }
+  claim is_lowered(result, self, layers)
+
+  Sweep { radii: List<Length>.filled(layers, 0) + @radii }
 }
 
 // Whether `outer` takes in all of `inner`, if that starts at the layer `first` and its string is

@@ -15,7 +15,7 @@ pub data Tag {
   corner_radius: Int,
   lines: List<Line>,
   opening: Opening? = none,
-}
+} where height >= hole_inset
 
 // A round opening on the centre line, for a ceiling hook. It takes the place of the top hole.
 pub data Opening { y: Int, radius: Int }

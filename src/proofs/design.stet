@@ -11,13 +11,66 @@ proof fn siblings_around(all_pieces: [Piece], child: Int, parent: Int) {
   prove all_pieces == all_pieces[..child] + [all_pieces[child]] + all_pieces[child + 1..]
 }
 
-proof fn children_come_later(all_pieces: [Piece], parent: Int) {
+// A piece's children all come after it, and each has the others either before it or after it.
+proof fn siblings_add_up(all_pieces: [Piece], parent: Int) {
   require pieces.is_tree(all_pieces) and 0 <= parent < all_pieces.size
-  claim pieces.count_below(all_pieces, parent)
-    == pieces.count_below(all_pieces[parent + 1..], parent)
+
+  spec total = pieces.count_below(all_pieces, parent)
+  claim total == pieces.count_below(all_pieces[parent + 1..], parent)
+  claim every child in parent + 1..all_pieces.size {
+    if all_pieces[child].parent == parent {
+      total
+        == pieces.count_below(all_pieces[..child], parent)
+          + 1
+          + pieces.count_below(all_pieces[child + 1..], parent)
+    }
+  } by {
+    siblings_around(all_pieces, child, parent)
+  }
 
   prove pieces.count_below(all_pieces[..parent + 1], parent) == 0
   prove all_pieces == all_pieces[..parent + 1] + all_pieces[parent + 1..]
+}
+
+// The pieces from `first` on have their fittings, last first. Each one's branch is waiting for its
+// parent, among siblings that are also last first, or else it's in its parent's fitting.
+spec fn is_done_from(
+  first: Int,
+  all_pieces: [Piece],
+  fittings: [Fitting],
+  waiting: [List<Branch>],
+) -> Bool {
+  last = all_pieces.size - 1
+  0 <= first
+    and fittings.size == all_pieces.size - first
+    and waiting.size == all_pieces.size
+    and every parent in 0..first {
+      waiting[parent].size == pieces.count_below(all_pieces[first..], parent)
+    }
+    and every at in first..all_pieces.size {
+      fittings[last - at].children.size == pieces.count_below(all_pieces, at)
+    }
+    and every at in first..all_pieces.size {
+      if all_pieces[at].parent is some(parent) and parent < first {
+        waiting[parent].get(pieces.count_below(all_pieces[at + 1..], parent))
+          == fittings[last - at].branch
+      }
+    }
+    and every at in first..all_pieces.size {
+      if all_pieces[at].parent is some(parent) and first <= parent <= last {
+        fittings[last - parent].children.get(pieces.count_below(all_pieces[..at], parent))
+          == fittings[last - at].branch
+      }
+    }
+}
+
+proof fn reversed_are_sound(fittings: [Fitting], settings: Settings) {
+  require every fitting in fittings { is_sound(fitting, settings) }
+  claim every fitting in fittings.reversed() { is_sound(fitting, settings) }
+
+  prove every at, fitting in fittings.reversed() {
+    identical(fitting, fittings[fittings.size - 1 - at])
+  }
 }
 
 spec fn is_built(

@@ -1,0 +1,53 @@
+// Relates an arm's row of lowered sweeps to its children and their ties.
+part of branches
+
+// `lowered` is the child's sweep as it hangs from this tie, starting at `first_layer`.
+spec fn is_placed(child: Branch, tie: Tie, lowered: Sweep, first_layer: Int) -> Bool {
+  top = first_layer * sweeps.layer_height
+  lowered.radii.size > 0
+    and drop(child, tie) >= top
+    and depth(child, tie) == top + lowered.height()
+    and every y in 0..depth(child, tie) { reach(child, tie, y) == lowered.radius_at(y - top) }
+}
+
+proof fn placed(child: Branch, tie: Tie, lowered: Sweep, first_layer: Size, layers: Size) {
+  require drop(child, tie) == (first_layer + layers) * sweeps.layer_height
+  require sweeps.is_lowered(lowered, child.sweep, layers)
+  claim is_placed(child, tie, lowered, first_layer)
+}
+
+proof fn child_is_swept(
+  sweep: Sweep,
+  axis: Int,
+  child: Branch,
+  tie: Tie,
+  lowered: Sweep,
+  first_layer: Size,
+) {
+  spec offset = (tie.hole.x - axis).abs()
+
+  require is_placed(child, tie, lowered, first_layer)
+  require sweeps.covers(sweep, lowered, first_layer, offset)
+  require every layer in 0..first_layer { sweep.radii[layer] >= offset }
+
+  claim sweeps_child(sweep, axis, child, tie)
+}
+
+proof fn children_stay_apart(
+  a: Branch,
+  a_tie: Tie,
+  a_lowered: Sweep,
+  b: Branch,
+  b_tie: Tie,
+  b_lowered: Sweep,
+  first_layer: Size,
+  gap: Int,
+) {
+  require is_placed(a, a_tie, a_lowered, first_layer)
+    and is_placed(b, b_tie, b_lowered, first_layer)
+  require sweeps.are_apart(a_lowered, b_lowered, b_tie.hole.x - a_tie.hole.x, gap)
+    or sweeps.are_apart(b_lowered, a_lowered, a_tie.hole.x - b_tie.hole.x, gap)
+  claim stay_apart(a, a_tie, b, b_tie, gap)
+
+  prove a_lowered.radii[0] + gap + b_lowered.radii[0] <= (a_tie.hole.x - b_tie.hole.x).abs()
+}
