@@ -1,5 +1,5 @@
 // Designs a mobile, by working upward from the lowest tags.
-part proofs/design
+part proofs/design, proofs/turning
 
 import ./balance { Weight }
 import ./branches { Branch, Settings, Shape, Tie }
@@ -8,6 +8,7 @@ import ./mobiles { Mobile }
 import ./physics
 import ./pieces { Kind, Piece }
 import ./search { HeightPrice }
+import ./sweeps { Sweep }
 import ./tags
 
 // The mobile turns inside a cylinder of this width and height.
@@ -58,10 +59,14 @@ pub fn for_hierarchy(members: [Member], settings: Settings) -> Design {
   claim physics.hangs_level(result.mobile, settings.materials)
   claim result.weight == physics.weight_from(result.mobile, 0, settings.materials)
 
+  // However the branches turn, the gap is kept between any two parts or strings that aren't tied.
+  claim physics.turns_freely(result.mobile, settings.gap)
+
   all_pieces = pieces.for_hierarchy(members)
   layout = most_compact(all_pieces, settings)
   mobile = assemble(all_pieces, layout.fittings)
   proof level_from(mobile, layout.fittings, all_pieces, settings, 0)
+  proof has_room_to_turn(mobile, layout.fittings, all_pieces, settings)
   Design {
     mobile,
     width: layout.whole.sweep.width(),

@@ -40,6 +40,12 @@ pub type Mobile { pub readonly parts: List<Part>, pub readonly cords: List<Cord>
       holes_numbered(part, cord.number) == if at == cord.upper or at == cord.lower { 1 } else { 0 }
     }
   }
+  // A part hangs by its top hole, at the end of its string.
+  claim every cord in @cords {
+    lower = @parts[cord.lower]
+    lower.origin.x + lower.shape.axis() == cord.start.x
+      and lower.origin.y + lower.shape.top_hole_y() == cord.start.y + cord.length
+  }
   // Each hole is where its string starts or ends.
   claim every at, part in @parts {
     every hole in part.holes {

@@ -58,3 +58,92 @@ pub spec fn hangs_level(mobile: Mobile, materials: Materials) -> Bool {
     2 * torque_on(mobile, at, materials).abs() <= weight_from(mobile, at, materials)
   }
 }
+
+// The part at `at`, or the string that it hangs by.
+pub spec data Solid { at: Int, is_string: Bool }
+
+// The ring, which is the first part, has no string above it.
+pub spec fn has_solid(mobile: Mobile, solid: Solid) -> Bool {
+  (if solid.is_string { 1 } else { 0 }) <= solid.at < mobile.parts.size
+}
+
+// The part that this one hangs from, or -1 for the ring.
+pub spec fn parent(mobile: Mobile, at: Int) -> Int {
+  require 0 <= at < mobile.parts.size
+  claim -1 <= result < at and (result == -1) == (at == 0)
+
+  if at == 0 { -1 } else { mobile.cords[at - 1].upper }
+}
+
+pub spec fn top(mobile: Mobile, solid: Solid) -> Int {
+  require has_solid(mobile, solid)
+
+  if solid.is_string { mobile.cords[solid.at - 1].start.y } else { mobile.parts[solid.at].origin.y }
+}
+
+pub spec fn bottom(mobile: Mobile, solid: Solid) -> Int {
+  require has_solid(mobile, solid)
+
+  top(mobile, solid)
+    + if solid.is_string {
+      mobile.cords[solid.at - 1].length
+    } else {
+      mobile.parts[solid.at].shape.height()
+    }
+}
+
+pub spec fn radius(mobile: Mobile, solid: Solid) -> Int {
+  require has_solid(mobile, solid)
+
+  if solid.is_string { 0 } else { mobile.parts[solid.at].shape.radius() }
+}
+
+// However the arms turn, the strings that two parts hang by are at least this far apart. The arm
+// where their lines meet holds them apart, and each arm below that can swing one toward the other.
+// It's 0 or less if one part hangs below the other.
+pub spec fn closest_approach(mobile: Mobile, a: Int, b: Int) -> Int {
+  require 0 <= a < mobile.parts.size and 0 <= b < mobile.parts.size
+  decreases a + b
+
+  if a == b { return 0 }
+  if parent(mobile, a) > parent(mobile, b) {
+    closest_approach(mobile, parent(mobile, a), b) - offset(mobile, mobile.cords[a - 1]).abs()
+  } else if parent(mobile, a) < parent(mobile, b) {
+    closest_approach(mobile, a, parent(mobile, b)) - offset(mobile, mobile.cords[b - 1]).abs()
+  } else {
+    (mobile.cords[a - 1].start.x - mobile.cords[b - 1].start.x).abs()
+  }
+}
+
+// A string is meant to meet the parts at its ends, and it may be near the string that holds them
+// up.
+pub spec fn is_tied_to(mobile: Mobile, string: Solid, other: Solid) -> Bool {
+  require has_solid(mobile, string)
+
+  string.is_string and (other.at == string.at or other.at == parent(mobile, string.at))
+}
+
+// One is `gap` above the other, or else they can't turn to within `gap` of each other.
+pub spec fn never_meet(mobile: Mobile, a: Solid, b: Solid, gap: Int) -> Bool {
+  require has_solid(mobile, a) and has_solid(mobile, b)
+
+  bottom(mobile, a) + gap <= top(mobile, b)
+    or bottom(mobile, b) + gap <= top(mobile, a)
+    or radius(mobile, a) + gap + radius(mobile, b) <= closest_approach(mobile, a.at, b.at)
+}
+
+pub spec fn are_separate(mobile: Mobile, a: Solid, b: Solid) -> Bool {
+  has_solid(mobile, a)
+    and has_solid(mobile, b)
+    and a != b
+    and not is_tied_to(mobile, a, b)
+    and not is_tied_to(mobile, b, a)
+}
+
+pub spec fn turns_freely(mobile: Mobile, gap: Int) -> Bool {
+  every a: Solid {
+    every b: Solid {
+      if are_separate(mobile, a, b) { never_meet(mobile, a, b, gap) }
+    }
+  }
+}
