@@ -15,6 +15,14 @@ test "the arm's own weight pulls the pivot toward its middle" {
   expect carrying(Bar { span: 100 * mm }, loads, plywood).pivot == 3401
 }
 
+test "an arm is 10 mm deep, and deeper from a span of 400 mm, up to 40 mm" {
+  (span, depth) = each((20, 10), (400, 10), (440, 11), (1000, 25), (1600, 40), (9000, 40))
+  loads = [Load { x: 0, weight: gram }, Load { x: span * mm, weight: gram }]
+  outline = carrying(Bar { span: span * mm }, loads, plywood).outline()
+  edges = outline.filter(point => point.x == -boss_half_width).map(point => point.y)
+  expect edges.size == 2 and edges[1] - edges[0] == depth * mm
+}
+
 type Spacing = Int where 1200 <= it <= 100_000
 type Grams = Int where 1 <= it <= 100_000
 

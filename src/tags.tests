@@ -13,6 +13,21 @@ test "a long name is wrapped, and its caption is smaller" {
     == [("Augusta Ada", 800), ("Lovelace", 800), ("1815-1852", 500)]
 }
 
+test "a name is wrapped at seven times the text size" {
+  // Each z is half an em wide, and a space is a little over a quarter.
+  expect for_label(Label { name: "zzzzzz zzzzzzz" }, 8 * mm, false).lines.size == 1
+  expect for_label(Label { name: "zzzzzzz zzzzzzz" }, 8 * mm, false).lines.size == 2
+}
+
+test "the ring has about 3 mm of material around its hook and its hole" {
+  opening = ring.opening else panic("the ring has an opening")
+  hole = ring.lower_hole()
+  hook = Point { x: 0, y: opening.y }
+  expect measure.depth_inside(ring.outline(), hook) >= F64(opening.radius + 3 * mm)
+  expect measure.depth_inside(ring.outline(), hole) >= 2.9 * F64(mm) + F64(geometry.hole_radius)
+  expect hole.y - hook.y >= opening.radius + 3 * mm + geometry.hole_radius
+}
+
 type TextSize = Int where 300 <= it <= 5000
 
 test "the lettering is inside the tag, and clear of its holes" (label: Label, size: TextSize) {

@@ -49,11 +49,14 @@ class Mobile:
         for part in cut:
             check_for_cutting(part, options["text-size"])
 
-        self.lengths, self.descriptions = {}, {}
+        self.lengths, self.descriptions, places = {}, {}, set()
+        lowest = max(part.bounds()[3] for part in self.parts)
         for entry in diagram.groups("listed"):
             number, length, ends = entry.iter(SVG + "text")
             x, y = position(ends)
-            assert 0 < x < diagram.width and 0 < y < diagram.height, "the list is on the page"
+            assert 0 < x < diagram.width and lowest < y < diagram.height, "the list is on the page"
+            assert (x, y) not in places, "no entry hides another"
+            places.add((x, y))
             self.lengths[int(number.text)] = int(length.text.removesuffix(" mm"))
             self.descriptions[int(number.text)] = ends.text
 
