@@ -68,8 +68,6 @@ spec fn fall(across: Int, half_length: Int) -> Int {
 proof fn ends_are_lowest(across: Int, end: Int, half_length: Int) {
   require half_length > 0
   claim if across.abs() <= end { fall(across, half_length) <= fall(end, half_length) }
-
-  prove if across.abs() <= end { across * across <= end * end }
 }
 
 pub fn Bar.area(self) -> Int {
@@ -185,22 +183,13 @@ fn Arm.sections(self) -> List<Section> {
   right = @bar.middle() + @bar.half_length()
   var sections = List<Section>()
   for p in geometry.quarter_circle(depth) {
-    invariant every section in sections { @bar.has_room_for(section) }
-
-    for x in [left - p.x, right + p.x] {
-      invariant every section in sections { @bar.has_room_for(section) }
-
-      sections.push(Section { x, above: p.y, below: p.y })
-    }
+    for x in [left - p.x, right + p.x] { sections.push(Section { x, above: p.y, below: p.y }) }
   }
 
   for p in boss {
     invariant every section in sections { @bar.has_room_for(section) }
 
-    prove 0 <= p.x <= boss_half_width and 0 <= p.y <= boss_height
     for x in [@pivot - p.x, @pivot + p.x] {
-      invariant every section in sections { @bar.has_room_for(section) }
-
       sections.push(Section { x, above: depth + p.y, below: depth })
     }
   }
@@ -208,8 +197,6 @@ fn Arm.sections(self) -> List<Section> {
   // Straight lines of this length stay within one unit of the parabola.
   step = (20 * @bar.half_length()).isqrt()
   for x in left..right by step {
-    invariant every section in sections { @bar.has_room_for(section) }
-
     if (x - @pivot).abs() > boss_half_width {
       sections.push(Section { x, above: depth, below: depth })
     }

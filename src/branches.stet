@@ -149,7 +149,6 @@ pub fn from_arm(children: [Branch], row: [Slot], settings: Settings) -> Branch {
     }
 
     tie = children[number].tied_to(bar.hole(places[at]), first_layer + row[at].drop)
-    proof placed(children[number], tie, lowered[at], first_layer, row[at].drop)
     ties.push(tie)
   }
 
@@ -220,15 +219,7 @@ fn sweep_of_arm(arm: Arm, row: [Sweep], places: [Int], first_layer: Size, gap: L
 
   // Between the arm and its children there are only strings, which swing round with it.
   sweep.radii.grow_to(first_layer, max(arm.pivot, arm.bar.span - arm.pivot))
-  spec start = sweep
-  prove sweeps_part(start, :arm(arm), gap)
-  prove every layer in 0..first_layer { start.radii[layer] >= outermost }
   for at, inner in row {
-    invariant sweeps.covers(sweep, start, 0, 0)
-    invariant every i in 0..at {
-      sweeps.covers(sweep, row[i], first_layer, (places[i] - arm.pivot).abs())
-    }
-
     sweep.cover(inner, first_layer, (places[at] - arm.pivot).abs())
   }
 

@@ -105,7 +105,6 @@ fn lay_out(all_pieces: [Piece], settings: Settings, height_price: HeightPrice?) 
   var finished_children = List.filled(all_pieces.size, List<Branch>()), fittings = List<Fitting>()
   for at, piece in reverse all_pieces {
     invariant at > 0 and is_done_from(at, all_pieces, fittings, finished_children)
-    invariant every fitting in fittings { is_sound(fitting, settings) }
 
     proof siblings_add_up(all_pieces, at)
     var children = replace(edit finished_children[at], [])
@@ -118,9 +117,7 @@ fn lay_out(all_pieces: [Piece], settings: Settings, height_price: HeightPrice?) 
       children: proof_only(children),
     }
 
-    prove is_sound(fitting, settings) by { unfold is_sound(fitting, settings) }
     fittings.push(fitting)
-    prove every each in fittings { is_sound(each, settings) }
     proof reversed_are_sound(fittings, settings)
     parent = piece.parent else return Layout { fittings: fittings.reversed(), whole: branch }
     finished_children[parent].push(branch)

@@ -32,11 +32,9 @@ pub fn rounded_rectangle(half_width: Int, height: Int, radius: Length) -> List<P
   inner = half_width - radius
   right = corner.map(p => Point { x: inner + p.x, y: radius - p.y })
     + corner.reversed().map(p => Point { x: inner + p.x, y: height - radius + p.y })
-  prove every p in right { 0 <= p.x <= half_width and 0 <= p.y <= height }
   var outline = right + right.reversed().map(p => Point { x: -p.x, y: p.y })
   prove every p in outline { p.x.abs() <= half_width and 0 <= p.y <= height }
   outline.dedup()
-  prove every p in outline { p.x.abs() <= half_width and 0 <= p.y <= height }
   if inner == 0 { _ = outline.pop() }  // With no top edge, the last point repeats the first.
   outline
 }

@@ -10,12 +10,6 @@ spec fn is_placed(child: Branch, tie: Tie, lowered: Sweep, first_layer: Int) -> 
     and every y in 0..depth(child, tie) { reach(child, tie, y) == lowered.radius_at(y - top) }
 }
 
-proof fn placed(child: Branch, tie: Tie, lowered: Sweep, first_layer: Size, layers: Size) {
-  require drop(child, tie) == (first_layer + layers) * sweeps.layer_height
-  require sweeps.is_lowered(lowered, child.sweep, layers)
-  claim is_placed(child, tie, lowered, first_layer)
-}
-
 proof fn child_is_swept(
   sweep: Sweep,
   axis: Int,
@@ -48,6 +42,4 @@ proof fn children_stay_apart(
   require sweeps.are_apart(a_lowered, b_lowered, b_tie.hole.x - a_tie.hole.x, gap)
     or sweeps.are_apart(b_lowered, a_lowered, a_tie.hole.x - b_tie.hole.x, gap)
   claim stay_apart(a, a_tie, b, b_tie, gap)
-
-  prove a_lowered.radii[0] + gap + b_lowered.radii[0] <= (a_tie.hole.x - b_tie.hole.x).abs()
 }

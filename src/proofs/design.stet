@@ -7,8 +7,6 @@ proof fn siblings_around(all_pieces: [Piece], child: Int, parent: Int) {
     == pieces.count_below(all_pieces[..child], parent)
       + 1
       + pieces.count_below(all_pieces[child + 1..], parent)
-
-  prove all_pieces == all_pieces[..child] + [all_pieces[child]] + all_pieces[child + 1..]
 }
 
 // A piece's children all come after it, and each has the others either before it or after it.
@@ -24,12 +22,7 @@ proof fn siblings_add_up(all_pieces: [Piece], parent: Int) {
           + 1
           + pieces.count_below(all_pieces[child + 1..], parent)
     }
-  } by {
-    siblings_around(all_pieces, child, parent)
   }
-
-  prove pieces.count_below(all_pieces[..parent + 1], parent) == 0
-  prove all_pieces == all_pieces[..parent + 1] + all_pieces[parent + 1..]
 }
 
 // The pieces from `first` on have their fittings, last first. Each one's branch is waiting for its

@@ -84,19 +84,12 @@ proof fn child_is_nested(
   spec upper = fittings[cord.upper]
   spec place = pieces.count_below(all_pieces[..at], cord.upper)
   spec child = fittings[at].branch
-  prove cord.lower == at and all_pieces[at].parent == cord.upper
   prove is_sound(upper, settings) and is_sound(fittings[at], settings)
   prove upper.children.get(place) == child
   spec tie = upper.ties[place]
   spec above = ceiling(mobile, at)
   prove mobile.parts[at].origin.y == above + branches.drop(child, tie)
-  prove branches.hangs_below(upper.shape, child, tie, settings.gap)
   prove branches.sweeps_child(upper.branch.sweep, upper.shape.axis(), child, tie)
-  prove physics.offset(mobile, cord) == tie.hole.x - upper.shape.axis()
-  prove every y in above..above + branches.depth(child, tie) {
-    upper.branch.sweep.radius_at(y - above)
-      >= physics.offset(mobile, cord).abs() + branches.reach(child, tie, y - above)
-  }
 }
 
 proof fn siblings_are_spaced(
@@ -116,65 +109,14 @@ proof fn siblings_are_spaced(
   spec upper = fittings[parent]
   spec a_place = pieces.count_below(all_pieces[..a], parent)
   spec b_place = pieces.count_below(all_pieces[..b], parent)
-  prove mobile.cords[a - 1].lower == a and all_pieces[a].parent == parent
   prove mobile.cords[b - 1].lower == b and all_pieces[b].parent == parent
   siblings_around(all_pieces[..max(a, b)], min(a, b), parent)
-  prove a_place != b_place
   prove is_sound(upper, settings)
     and is_sound(fittings[a], settings)
     and is_sound(fittings[b], settings)
-  prove upper.children.get(a_place) == fittings[a].branch
-  prove upper.children.get(b_place) == fittings[b].branch
   spec a_tie = upper.ties[a_place]
   spec b_tie = upper.ties[b_place]
-  spec above = ceiling(mobile, a)
-  prove mobile.parts[a].origin.y == above + branches.drop(fittings[a].branch, a_tie)
-  prove mobile.parts[b].origin.y == above + branches.drop(fittings[b].branch, b_tie)
-  prove mobile.cords[a - 1].start.x - mobile.cords[b - 1].start.x == a_tie.hole.x - b_tie.hole.x
   prove branches.stay_apart(fittings[a].branch, a_tie, fittings[b].branch, b_tie, settings.gap)
-  prove every y in above
-      ..above + min(
-        branches.depth(fittings[a].branch, a_tie),
-        branches.depth(fittings[b].branch, b_tie),
-      ) {
-    branches.reach(fittings[a].branch, a_tie, y - above)
-        + settings.gap
-        + branches.reach(fittings[b].branch, b_tie, y - above)
-      <= (a_tie.hole.x - b_tie.hole.x).abs()
-  }
-}
-
-proof fn solid_is_swept(mobile: Mobile, swept: [Sweep], gap: Int, solid: physics.Solid, y: Int) {
-  require sweeps_fit(mobile, swept, gap) and physics.has_solid(mobile, solid)
-  require y == physics.top(mobile, solid)
-    or physics.top(mobile, solid) <= y < physics.bottom(mobile, solid) + gap
-  claim is_swept(mobile, swept, solid.at, y, physics.radius(mobile, solid))
-  claim ceiling(mobile, solid.at) <= physics.top(mobile, solid)
-  claim physics.bottom(mobile, solid) <= floor(mobile, solid.at)
-
-  prove branches.sweeps_part(swept[solid.at], mobile.parts[solid.at].shape, gap)
-
-  if solid.at > 0 {
-    prove is_nested(mobile, swept, solid.at, gap) and mobile.cords[solid.at - 1].lower == solid.at
-  }
-}
-
-proof fn parent_sweeps_too(mobile: Mobile, swept: [Sweep], gap: Int, at: Int, y: Int, radius: Int) {
-  require sweeps_fit(mobile, swept, gap) and 1 <= at < mobile.parts.size
-  require is_swept(mobile, swept, at, y, radius)
-
-  spec parent = physics.parent(mobile, at)
-  claim is_swept(
-    mobile,
-    swept,
-    parent,
-    y,
-    radius + physics.offset(mobile, mobile.cords[at - 1]).abs(),
-  )
-  claim ceiling(mobile, parent) <= ceiling(mobile, at)
-
-  prove is_nested(mobile, swept, at, gap)
-  if parent > 0 { prove is_nested(mobile, swept, parent, gap) }
 }
 
 // `lower` hangs from `upper`, or from a part that's clear below it.
@@ -209,20 +151,16 @@ proof fn sweeps_are_apart(
     or a_radius + gap + b_radius <= physics.closest_approach(mobile, a, b)
 
   if a == b { return }
+
+  // What a branch sweeps, its parent's does too, further out by the offset of its string.
   spec a_parent = physics.parent(mobile, a)
   spec b_parent = physics.parent(mobile, b)
   if a_parent > b_parent {
-    parent_sweeps_too(mobile, swept, gap, a, y, a_radius)
     spec swing = physics.offset(mobile, mobile.cords[a - 1]).abs()
     sweeps_are_apart(mobile, swept, gap, y, a_parent, a_radius + swing, b, b_radius)
-    prove is_nested(mobile, swept, a, gap)
   } else if a_parent < b_parent {
-    parent_sweeps_too(mobile, swept, gap, b, y, b_radius)
     spec swing = physics.offset(mobile, mobile.cords[b - 1]).abs()
     sweeps_are_apart(mobile, swept, gap, y, a, a_radius, b_parent, b_radius + swing)
-    prove is_nested(mobile, swept, b, gap)
-  } else {
-    prove are_spaced(mobile, swept, a, b, gap)
   }
 }
 
@@ -238,9 +176,8 @@ proof fn solids_never_meet(
 
   if physics.bottom(mobile, a) + gap > physics.top(mobile, b)
       and physics.bottom(mobile, b) + gap > physics.top(mobile, a) {
+    // Neither is clear above the other, so both branches are swept at the lower one's top.
     spec y = max(physics.top(mobile, a), physics.top(mobile, b))
-    solid_is_swept(mobile, swept, gap, a, y)
-    solid_is_swept(mobile, swept, gap, b, y)
     sweeps_are_apart(
       mobile,
       swept,
@@ -265,9 +202,7 @@ proof fn has_room_to_turn(
 
   spec swept = sweeps_of(fittings)
   spec gap = settings.gap
-  prove every at, part in mobile.parts { branches.sweeps_part(swept[at], part.shape, gap) } by {
-    prove is_sound(fittings[at], settings)
-  }
+  prove every at, part in mobile.parts { branches.sweeps_part(swept[at], part.shape, gap) }
 
   prove every at in 1..swept.size { is_nested(mobile, swept, at, gap) } by {
     child_is_nested(mobile, fittings, all_pieces, settings, at)
@@ -283,7 +218,6 @@ proof fn has_room_to_turn(
     siblings_are_spaced(mobile, fittings, all_pieces, settings, a, b)
   }
 
-  prove sweeps_fit(mobile, swept, gap)
   prove every a: physics.Solid {
     every b: physics.Solid {
       if physics.are_separate(mobile, a, b) { physics.never_meet(mobile, a, b, gap) }
