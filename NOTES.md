@@ -29,5 +29,6 @@
 - Each name's children share one arm, however many there are.
 - An arm is 10 mm deep, and deeper from a span of 400 mm, up to 40 mm.
 - The same outline and options always give the same files.
-- Earlier drawings in the folder are replaced, but the outline never is. A run that's cut short may
-  leave parts.svg with no diagram, but never with the wrong one.
+- Earlier drawings in the folder are replaced, but the outline never is, whether it's named or
+  redirected with `<`. Where piped text came from can't be known.
+- A run that's cut short may leave parts.svg with no diagram, but never with the wrong one.

@@ -38,19 +38,36 @@ the cutter's kerf aren't weighed. Tags are sized for Arial, with an estimate for
 ASCII, so look over parts.svg in your cutter's software before you cut.
 
 ## What's proved
-- Given the weights on an arm's holes and the area of the arm itself, the pivot that's worked out is
-  within 0.005 mm of their centre of weight.
-- Given the space that each branch sweeps, the spacing that's worked out keeps any two branches of
-  an arm at least the gap apart, at every height.
-- The design has one tag for each name that was read, and no other tag.
-- In the design, each string number is on exactly two holes, and no hole has another number.
+These hold of every finished design, whatever the names, the options and the search's choices.
+src/physics.stet says what the first two mean.
+- **Every part hangs level.** Its top hole is within 0.005 mm of the centre of weight of the part and
+  all that's below it, with every string counted and every hole cut out. The total weight is right too.
+- **Branches have room to turn.** However the arms turn, any two parts are at least the gap apart, and
+  so are a string and any part that it isn't tied to. Each part's outline is within the space that's
+  allowed for it.
+- **Every name that was read has one tag,** and there's no other tag. It hangs from its parent's tag,
+  or from the ring, with at most an arm between them.
+- **Each string number is on exactly two holes, on two different parts,** and no hole has another
+  number. Those holes are where the string starts and ends.
+
+The proofs start at the list of names and end at the design, before it's drawn. They take each part's
+own area and centre of weight from the program's formulas, and treat parts as flat and strings as
+plumb lines. They don't show that a run finishes.
+
+## What's checked on every run
+The proofs rely on these, and the program would stop before saving if one failed: every branch has
+weight and height, every child has a place on its arm, an arm's holes are within its span, a tag
+carries at most one string, and a tag is large enough for its corners and its top hole.
 
 ## What's only tested
-- Reading the outline, and that each tag hangs below its parent's.
-- That those weights, areas and swept spaces are those of the real outlines, all the way down, and
-  that the parts have those pivots and spacings. A separate model weighs and turns generated families.
-- That holes and lettering are inside their parts, and that parts don't overlap on the sheet.
-- That the two SVG files show that design. test/rebuild.py strings up mobiles of up to 2,000 names
-  from the files alone, and checks their balance, room to turn, names and numbers.
+- Reading the outline and the options, and that a run finishes, for up to 2,000 names.
+- That those areas and centres are the real outlines'. A separate model weighs generated families.
+- That holes and lettering are inside their parts, that a tag's lettering spells its name, and that
+  parts don't overlap on the sheet. test/lettering.py measures each character that Liberation Sans
+  has, which shares Arial's widths, and is skipped without that font. Other characters aren't measured.
+- That the two SVG files show the design, at full size, with red cut lines and black lettering.
+  test/rebuild.py strings up mobiles from the files alone, and checks their balance, room to turn,
+  room for knots, names, numbers and printed summary.
+- That the outline isn't saved over, and that a power cut never leaves two drawings that don't match.
 - That the search saves room, and never does worse than level strings in the outline's order. It
   doesn't promise the smallest mobile.
