@@ -1,6 +1,6 @@
 // These tests run the real main on a simulated machine.
 import system { FakeDisk }
-import server/scenarios { CommandResult, read_file, run_command, write_file }
+import server/scenarios { CommandResult, check_concurrent, read_file, run_command, write_file }
 
 fn with_tool(scene: fn()) {
   scenarios.run(main, autostart: false, files: [("family", "Ann\n  Bo\n  Cy\n")], scene)
@@ -118,4 +118,11 @@ test "a power cut never leaves two drawings that don't match"
   if Fs.files.get("out/assembly.svg") is some(assembly) {
     expect io.read("out/parts.svg") == assembly
   }
+}
+
+test "two runs into one folder leave one run's drawings" with scenarios {
+  with_tool(() => {
+    write_file("club", "Di\n  Ed\n")
+    check_concurrent("family -w 1800 -o out", "club -w 1800 -o out")
+  })
 }
