@@ -32,3 +32,4 @@
 - Earlier drawings in the folder are replaced, but the outline never is, whether it's named or
   redirected with `<`. Where piped text came from can't be known.
 - A run that's cut short may leave parts.svg with no diagram, but never with the wrong one.
+- Runs that save in the same folder take turns, unless its disk has no locks.

@@ -58,9 +58,16 @@ fn is_a_drawing(file: io.Stat, folder: Path) -> Bool {
   })
 }
 
+// Two runs at once could otherwise leave one drawing each. Some network disks have no locks, and
+// that's no reason to save nothing there.
+fn take_turn(folder: Path) -> io.Lock? {
+  io.lock("{folder}/") catch io.Error { reason: :unsupported, .. } { return none }
+}
+
 // The old diagram goes first, so a run that's cut short can't leave it beside the new parts.
 fn save(folder: Path, parts: Str, assembly: Str) {
   io.make_folders(folder)
+  _lock = take_turn(folder)
   io.remove("{folder}/assembly.svg")
   io.save("{folder}/parts.svg", parts)
   io.save("{folder}/assembly.svg", assembly)

@@ -126,3 +126,11 @@ test "two runs into one folder leave one run's drawings" with scenarios {
     check_concurrent("family -w 1800 -o out", "club -w 1800 -o out")
   })
 }
+
+test "the drawings are saved on a disk that has no locks" with scenarios {
+  with_tool(() => {
+    scenarios.main_host().edit_disk(disk => { disk.has_flock = false })
+    expect run_command("family -w 1800 -o out").stderr == ""
+    expect saved("out/assembly.svg").contains(">Ann<")
+  })
+}
