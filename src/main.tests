@@ -134,3 +134,13 @@ test "the drawings are saved on a disk that has no locks" with scenarios {
     expect saved("out/assembly.svg").contains(">Ann<")
   })
 }
+
+test "a full disk leaves the earlier drawings" with scenarios {
+  with_tool(() => {
+    expect run_command("family -w 1800 -o out").exit_code == 0
+    before = saved("out/assembly.svg")
+    scenarios.main_host().edit_disk(disk => { disk.free_bytes = 0 })
+    expect run_command("- -w 1800 -o out", input: "a\n".repeat(20)).exit_code == 2
+    expect read_file("out/assembly.svg") == before
+  })
+}
