@@ -31,5 +31,7 @@
 - The same outline and options always give the same files.
 - Earlier drawings in the folder are replaced, but the outline never is, whether it's named or
   redirected with `<`. Where piped text came from can't be known.
+- A full disk, or a drawing that's read-only or a link, stops the run with both drawings unchanged.
+  A drawing that's replaced keeps its permissions.
 - A run that's cut short may leave parts.svg with no diagram, but never with the wrong one.
 - Runs that save in the same folder take turns, unless its disk has no locks.

@@ -1,5 +1,6 @@
 // The command: reads an outline of names, and saves the drawings of its mobile.
 import cli
+import file_changes
 import io
 import system
 import ./balance { Materials }
@@ -60,17 +61,26 @@ fn is_a_drawing(file: io.Stat, folder: Path) -> Bool {
 
 // Two runs at once could otherwise leave one drawing each. Some network disks have no locks, and
 // that's no reason to save nothing there.
-fn take_turn(folder: Path) -> io.Lock? {
-  io.lock("{folder}/") catch io.Error { reason: :unsupported, .. } { return none }
+fn take_turn(folder: io.Folder) -> io.Lock? {
+  folder.lock() catch io.Error { reason: :unsupported, .. } { return none }
 }
 
-// The old diagram goes first, so a run that's cut short can't leave it beside the new parts.
-fn save(folder: Path, parts: Str, assembly: Str) {
-  io.make_folders(folder)
+// Writes a file under a hidden name, and only gives it its own once `first` has succeeded.
+fn save_after(folder: io.Folder, name: Str, text: Str, first: fn() fails io.Error) {
+  file_changes.save_many((edit batch) => {
+    batch.stage(folder, name, file_changes.SaveOptions { mode: 0o666 }, add => add(text))
+    first()
+  })
+}
+
+// Both drawings are written before either is replaced. Then the old diagram goes first and the new
+// one comes last, so a run that's cut short can't leave a diagram beside the wrong parts.
+fn save(path: Path, parts: Str, assembly: Str) {
+  folder = io.Folder.open_or_create(path)
   _lock = take_turn(folder)
-  io.remove("{folder}/assembly.svg")
-  io.save("{folder}/parts.svg", parts)
-  io.save("{folder}/assembly.svg", assembly)
+  save_after(folder, "assembly.svg", assembly, () => {
+    save_after(folder, "parts.svg", parts, () => folder.remove("assembly.svg"))
+  })
 }
 
 fn run(options: Options) {

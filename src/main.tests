@@ -119,6 +119,9 @@ test "a power cut never leaves two drawings that don't match"
   if Fs.files.get("out/assembly.svg") is some(assembly) {
     expect io.read("out/parts.svg") == assembly
   }
+
+  save("out", parts: "next", assembly: "next")
+  expect files_in("out") == [("assembly.svg", "next"), ("parts.svg", "next")]
 }
 
 test "two runs into one folder leave one run's drawings" with scenarios {
