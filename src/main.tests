@@ -183,3 +183,11 @@ test "a private drawing stays private" with Fs, Disk, FileInfo, FileControl = Fa
   expect file_details.metadata("out/{private}", follow: false)?.mode == 0o600
   expect file_details.metadata("out/{public}", follow: false)?.mode == 0o644
 }
+
+test "an outline that's piped in from the folder isn't saved over" with scenarios {
+  with_tool(() => {
+    write_file("parts.svg", "Ann")
+    expect run_command("- -w 1800 -o .", input: "Ann").exit_code == 2
+    expect saved("parts.svg") == "Ann"
+  })
+}
