@@ -191,3 +191,28 @@ test "an outline that's piped in from the folder isn't saved over" with scenario
     expect saved("parts.svg") == "Ann"
   })
 }
+
+test "whatever is piped in, no outline in the folder is lost" (names: List<Text>) with scenarios {
+  name = each("parts.svg", "assembly.svg")
+  outline = "{names.join("\n")}\nAnn\n"
+  with_tool(() => {
+    write_file(name, outline)
+    expect run_command("- -w 1800 -o .", input: "Ann\n") == CommandResult {
+      exit_code: 2,
+      stderr: "mobile: {name} isn't a drawing, and may be the outline, so it wasn't replaced\n",
+    }
+
+    expect saved(name) == outline
+  })
+}
+
+test "a piped outline replaces earlier drawings, and empty files" with scenarios {
+  with_tool(() => {
+    write_file("parts.svg", "")
+    write_file("assembly.svg", "<?xml version=\"1.0\"?>\r\n<svg>\r\n</svg>\r\n")
+    for name in ["Ann", "Bo"] {
+      expect run_command("- -w 1800 -o .", input: name).exit_code == 0
+      expect saved("parts.svg").contains(">{name}<") and saved("assembly.svg").contains(">{name}<")
+    }
+  })
+}

@@ -12,16 +12,22 @@ expect_refused() {
   status=0
   "$PROGRAM" "$@" -w 1800 -o out 2> error || status=$?
   test "$status" = 2
-  grep -q 'saved over the outline' error
+  grep -q "$message" error
   cmp family "out/$name"
 }
 
 for name in parts.svg assembly.svg; do
   cp family "out/$name"
   ln -sf "out/$name" link
+  message='saved over the outline'
   expect_refused "./out/../out/$name"
   expect_refused link
   expect_refused - < "out/$name"
+
+  message='may be the outline'
+  cat "out/$name" | expect_refused -
+  head -n 2 "out/$name" | expect_refused /dev/stdin
+  { read -r _heading; expect_refused -; } < "out/$name"
 done
 
 "$PROGRAM" - -w 1800 -o out < family
