@@ -29,8 +29,8 @@
 - Each name's children share one arm, however many there are.
 - An arm is 10 mm deep, and deeper from a span of 400 mm, up to 40 mm.
 - The same outline and options always give the same files.
-- Earlier drawings in the folder are replaced, but the outline never is, whether it's named or
-  redirected with `<`. Where piped text came from can't be known.
+- Earlier drawings in the folder are replaced, but the outline never is. Piped text could have come
+  from any file, so then only an SVG or an empty file is replaced.
 - A full disk, or a drawing that's read-only or a link, stops the run with both drawings unchanged.
   A drawing that's replaced keeps its permissions.
 - A run that's cut short may leave parts.svg with no diagram, but never with the wrong one.

@@ -44,19 +44,26 @@ fn Options.settings(self) -> Settings {
   }
 }
 
-type OverwritesOutline {}
+type OverwritesOutline = surely | perhaps(name: Text)
 
-// Also says which file was read. Standard input is one too, after `< file`.
+// Also says which file was read, if that's known. Standard input is one too, after `< file`.
 fn read_outline(path: Path?) -> (List<u8>, io.Stat?) {
   if path is some(name) { return (io.reader(name).read_all(), io.stat(name)) }
   file = io.open_stdin() else return (io.read_stdin(), none)
   (file.read_all(), file.stat())
 }
 
-fn is_a_drawing(file: io.Stat, folder: Path) -> Bool {
-  ["parts.svg", "assembly.svg"].any(name => {
-    io.stat("{folder}/{name}") is some(drawing) and drawing.is_same_file(file)
-  })
+// A pipe doesn't say where its text came from, so then only an SVG or an empty file may go.
+fn protect_outline(source: io.Stat?, folder: Path) {
+  for name in ["parts.svg", "assembly.svg"] {
+    found = io.stat("{folder}/{name}") else continue
+    if source is some(file) and file.kind is :file {
+      if found.is_same_file(file) { fail OverwritesOutline.surely }
+    } else if found.kind is :file and found.size > 0 {
+      is_svg = io.read("{folder}/{name}").trim_end().ends_with("</svg>")
+      if not is_svg { fail OverwritesOutline.perhaps(name) }
+    }
+  }
 }
 
 // Two runs at once could otherwise leave one drawing each. Some network disks have no locks, and
@@ -87,7 +94,7 @@ fn run(options: Options) {
   folder = options.out.path()
   (outline, source) = read_outline(options.outline.path())
   members = hierarchy.parse(outline)
-  if source is some(file) and is_a_drawing(file, folder) { fail OverwritesOutline {} }
+  protect_outline(source, folder)
 
   plan = design.for_hierarchy(members, options.settings())
   sheet = cutting.lay_out(plan.mobile, options.sheet_width * mm)
@@ -113,7 +120,9 @@ fn main() -> u8 {
       hierarchy.OutlineError(:empty) => report(1, "the outline has no names")
       hierarchy.OutlineError(:bad_line(number, problem)) =>
         report(1, "line {number}: {problem.message}")
-      OverwritesOutline(_) => report(2, "a drawing would be saved over the outline")
+      OverwritesOutline(:surely) => report(2, "a drawing would be saved over the outline")
+      OverwritesOutline(:perhaps(name)) =>
+        report(2, "{name} isn't a drawing, and may be the outline, so it wasn't replaced")
       io.Error(e) => report(2, "{e}")
     }
   }
