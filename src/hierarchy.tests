@@ -37,3 +37,14 @@ test "any tree that's written as an outline is read back" (steps_up: List<u8>) {
 
   expect parents(outline) == expected
 }
+
+test "a character that can't be seen doesn't move a name or make one" {
+  expect parents("Ann\n  Bo\n\u{200b}\n  Cy") == [none, 0, 0]
+  expect parents("Ann\n\u{200f}  Bo") == [none, 0]
+  expect parse("\u{200b} | 1900") fails :bad_line(1, :no_name)
+}
+
+test "a page break isn't indentation, and a line separator isn't a space" {
+  expect parse("Ann\n\u{c}Bo") fails :bad_line(2, :control_char)
+  expect parse("Ann\u{2028}  Bo") fails :bad_line(1, :control_char)
+}
