@@ -48,3 +48,38 @@ test "a page break isn't indentation, and a line separator isn't a space" {
   expect parse("Ann\n\u{c}Bo") fails :bad_line(2, :control_char)
   expect parse("Ann\u{2028}  Bo") fails :bad_line(1, :control_char)
 }
+
+// The characters that have any of these Unicode properties.
+fn chars_with(properties: [Text]) -> List<Char> {
+  var chars = List<Char>()
+  for property in properties {
+    ranges = unicode.property_ranges(property) else panic("it's a property")
+    for range in ranges.chunks(2) {
+      for code in range[0]..=range[1] { chars.push(Char.of(u32(code)) else panic("it's a Char")) }
+    }
+  }
+
+  chars
+}
+
+test "an outline is read as it looks, wherever an invisible character is put" {
+  outline = "a\n  b\n\n    c\n \n  d\ne\n"
+  expected = parents(outline)
+  for c in chars_with(["Default_Ignorable_Code_Point"]) {
+    for at in 0..=outline.size {
+      expect parents("{outline[..at]}{c}{outline[at..]}") == expected
+    }
+  }
+}
+
+test "only a space or a tab can indent a name, or come between its words" {
+  spaces = chars_with(["Zs"]) + ['\t']
+  for c in chars_with(["White_Space", "Cc"]) {
+    if spaces.has(c) {
+      expect parents("a\n{c}b") == [none, 0] and parse("a{c}b") == parse("a b")
+    } else if c != '\n' {
+      expect parse("a\n{c}b") fails :bad_line(2, :control_char)
+      expect parse("a{c}b") fails :bad_line(1, :control_char)
+    }
+  }
+}
