@@ -22,7 +22,10 @@
 ## Other rules
 - Every line that isn't blank is a name. There are no comments, and two people may share a name.
 - A name's siblings have exactly its indentation. A tab never equals some number of spaces.
-- Runs of white space in a name become one space. A control character is refused.
+- Runs of white space in a name become one space. A control character other than a tab, or a line
+  break other than LF or CR LF, is refused, unless it's white space at the end of a line.
+- Invisible characters before a name, such as a zero-width space, are ignored. A line that has only
+  those and white space is blank.
 - Names wrap at spaces, at about seven times the text size. A word is never broken.
 - Strings are numbered in the outline's order, from 1 at the ring, and are whole millimetres long.
 - There's at least 15 mm of free string above each part, for tying.

@@ -9,7 +9,7 @@ pub data Member { label: Label, parent: Size? }
 
 pub table Problem | message: Str {
   not_utf8        | "the text isn't UTF-8"
-  control_char    | "there's a control character"
+  control_char    | "there's a control character, or a line break that isn't LF or CR LF"
   no_name         | "there's a caption but no name"
   bad_indent      | "the indentation doesn't line up with any name that it could be listed beside"
 }
@@ -22,12 +22,14 @@ data Ancestor { indent: Text, member: Size }
 // Returns the members in the order of their lines.
 pub fn parse(outline: [u8]) -> List<Member> {
   var members = List<Member>(), ancestors = List<Ancestor>(), number = 0
-  for bytes in (outline.strip_prefix("\u{feff}") else outline).split('\n') {
+  for bytes in outline.split('\n') {
     number += 1
     line = bytes.utf8() else fail OutlineError.bad_line(number, :not_utf8)
-    if unicode.trim(line).is_empty() { continue }
+    (margin, rest) = unicode.split_prefix_where(line, is_unseen)
+    if rest.is_empty() { continue }
+    if has_control(line) { fail OutlineError.bad_line(number, :control_char) }
 
-    (indent, rest) = unicode.split_prefix_where(line, c => c.is_space())
+    indent = spaces_in(margin)
     label = parse_label(rest) catch problem { fail OutlineError.bad_line(number, problem) }
     depth = depth_of(indent, ancestors) else fail OutlineError.bad_line(number, :bad_indent)
     ancestors.truncate(depth)
@@ -39,6 +41,26 @@ pub fn parse(outline: [u8]) -> List<Member> {
   members
 }
 
+// Pasted text often has marks that take no room, such as a byte-order mark or a zero-width space.
+fn is_unseen(c: Char) -> Bool { c.is_space() or unicode.is_default_ignorable(c) }
+
+fn spaces_in(margin: Str) -> Text {
+  var spaces = ""
+  for c in margin.chars {
+    if c.is_space() { spaces.push_char(c) }
+  }
+
+  spaces
+}
+
+// An editor may show one of these as the end of a line. That's harmless if the line does end there.
+fn has_control(line: Str) -> Bool {
+  (text, _) = unicode.split_suffix_where(line, c => c.is_space())
+  text.char_list().any(c => {
+    c != '\t' and unicode.category(c) is :control | :line_separator | :paragraph_separator
+  })
+}
+
 // Indents are compared as text, so a tab is never taken for some number of spaces.
 fn depth_of(indent: Str, ancestors: [Ancestor]) -> Size? {
   latest = ancestors.last() else return 0
@@ -46,12 +68,7 @@ fn depth_of(indent: Str, ancestors: [Ancestor]) -> Size? {
   ancestors.find_where(ancestor => ancestor.indent == indent)
 }
 
-fn parse_label(line: Str) -> Label {
-  text = unicode.trim(line)
-  for c in text.chars {
-    if c != '\t' and unicode.category(c) is :control { fail Problem.control_char }
-  }
-
+fn parse_label(text: Str) -> Label {
   (name, caption) = text.cut('|')
   label = Label { name: single_spaced(name), caption: single_spaced(caption else "") }
   if label.name.is_empty() { fail Problem.no_name }

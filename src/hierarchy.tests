@@ -83,3 +83,8 @@ test "only a space or a tab can indent a name, or come between its words" {
     }
   }
 }
+
+test "invisible characters inside a name or after it are kept, since they can shape its letters" {
+  name = each("Ann \u{2764}\u{fe0f}", "علی\u{200c}رضا")
+  expect parse("{name}\r\n")[0].label.name == name
+}
