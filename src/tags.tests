@@ -65,3 +65,14 @@ test "the lettering is inside the tag, by the font's own widths" (
 }
 
 fn ascii(codes: [Printable]) -> Text { codes.map(code => "{Char(code)}").join("") }
+
+// These sizes, in hundredths of an em, are those of DejaVu Sans and Noto Color Emoji.
+test "emoji and wide letters are inside their tag" {
+  (name, width) = each(("1\u{fe0f}\u{20e3}".repeat(3), 373), ("Պապա", 367), ("Ⅷ", 132))
+  expect 2 * for_label(Label { name }, 50 * mm, false).half_width > width * 50 + 7 * mm
+}
+
+test "a capital with two accents is clear of the hole above it" {
+  tag = for_label(Label { name: "Ẫn" }, 50 * mm, has_lower_hole: false)
+  expect tag.lines[0].baseline - 106 * 50 > hole_inset + geometry.hole_radius
+}
