@@ -63,3 +63,16 @@ expect wrap("an old oak Featherstonehaugh x", 1000, 3000)
 test "wrapping keeps every word, in order" (text: Text, limit: u16) {
   expect wrap(text, 500, limit).join(" ") == text.words().list().join(" ")
 }
+
+// Noto Color Emoji is 2,550 units wide. U+FE0F asks for a picture, and from U+2300 on there may be
+// no other form.
+test "every emoji has room for its picture" {
+  ranges = unicode.property_ranges("Emoji") else panic("it's a property")
+  for range in ranges.chunks(2) {
+    for code in range[0]..=range[1] {
+      c = Char.of(u32(code)) else panic("it's a Char")
+      expect width("{c}\u{fe0f}", 2048) >= 2550
+      if code >= 0x2300 { expect width("{c}", 2048) >= 2550 }
+    }
+  }
+}

@@ -1,5 +1,5 @@
 #!/usr/bin/env python3
-"""Sets the lettering of parts.svg in a real font, and checks that it fits its tags."""
+"""Sets the lettering of parts.svg in real fonts, and checks that it fits its tags."""
 import glob
 import os
 import sys
@@ -8,14 +8,19 @@ import unicodedata
 from drawings import Page, position, run
 from font import read_glyphs
 
-# Liberation Sans has Arial's widths, and is one of the fonts that the drawings ask for.
-fonts = glob.glob("/usr/share/fonts/**/LiberationSans-Regular.ttf", recursive=True)
-if not fonts:
-    with open(os.environ["SKIP_FILE"], "w") as reason:
-        reason.write("Liberation Sans isn't installed")
-    sys.exit()
 
-glyphs = read_glyphs(fonts[0])
+def read_font(name):
+    paths = glob.glob(f"/usr/share/fonts/**/{name}", recursive=True)
+    if not paths:
+        with open(os.environ["SKIP_FILE"], "w") as reason:
+            reason.write(f"{name} isn't installed")
+        sys.exit()
+    return read_glyphs(paths[0])
+
+
+# Liberation Sans has Arial's widths, and is one of the fonts that the drawings ask for. DejaVu Sans
+# is a wide font that often fills in the characters that it lacks.
+glyphs = read_font("DejaVuSans.ttf") | read_font("LiberationSans-Regular.ttf")
 
 
 def set_line(line):
@@ -40,7 +45,7 @@ def is_inside(outline, x, y):
 
 
 def check_tag(tag, text_size):
-    widest = 0
+    widest, above = 0, 0
     for line in tag.lines:
         width, (left, top, right, bottom) = set_line(line)
         widest = max(widest, width)
@@ -48,6 +53,8 @@ def check_tag(tag, text_size):
         assert all(is_inside(tag.outline, x, y) for x, y in corners), f"{line.text} is on its tag"
         for _, y in tag.holes.values():
             assert y + 1 < top or bottom < y - 1, f"{line.text} is clear of the holes"
+        assert above < top, f"{line.text} is clear of the line above"
+        above = bottom
         assert " " not in line.text or width < 7.05 * text_size, f"{line.text} is wrapped"
 
     # The margin is 4 mm, and ASCII is measured and not estimated, so it isn't much more.
@@ -70,6 +77,9 @@ def check(names, text_size):
 # Forty of a character, at the largest size, show an error of a few thousandths in its width.
 # The bar that begins a caption can only be tried in one.
 printable = [c for c in glyphs if unicodedata.category(c)[0] not in "CZ" and c != "|"]
-check([f"I{c * 40}I" for c in printable] + ["I | " + "|" * 40, "i " * 30], 50)
+for first in range(0, len(printable), 700):
+    check([f"I{c * 40}I" for c in printable[first : first + 700]], 50)
+check(["I | " + "|" * 40, "i " * 30], 50)
 for size in [3, 12, 50]:
     check(["j", "Åsa Öberg-Quigley | 1901–1987", "The year that we built the Wyjkq Wing"], size)
+    check(["Ẩn | Ẫ", "Nguyễn Ngọc Thị Ẳnh", "أحمد", "Պապա", "ლალი", "Ⅷ"], size)
