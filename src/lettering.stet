@@ -17,25 +17,71 @@ const ascii_widths = [
   1139, 1139, 682, 1024, 569, 1139, 1024, 1479, 1024, 1024, 1024, 684, 532, 684, 1196,
 ]
 
+// The Latin, Greek and Cyrillic letters of most European languages, with dashes and quotes. Others
+// may be drawn in a different font, so they're given more room.
+fn is_common(c: Char) -> Bool {
+  match c {
+    'ΐ' | 'ΰ' => false
+    ' '..='\u{17f}' | '\u{386}'..='\u{3ce}' | '\u{400}'..='\u{45f}' | '\u{2010}'..='…' => true
+    else => false
+  }
+}
+
+const emoji_width = 2560
+
 // Outside ASCII this is an estimate, which errs on the wide side.
 fn char_width(c: Char) -> Int {
   match c {
     ' '..='~' => ascii_widths[Int(c) - 32]
-    '\u{300}'..='\u{36f}' => 287  // An accent can widen its letter, as on an i.
+    '\u{488}' | '\u{489}' | '\u{65a}' => 1024  // A font may give these marks room of their own.
+    _ if unicode.category(c) is :nonspacing_mark => 287  // It can widen its letter, as on an i.
     'æ' | 'œ' | 'љ' | 'њ' | 'ф' | 'ш' | 'щ' => 1946
-    '№' | '₧' => 2253
+    _ if is_very_wide(c) => 3584
+    '\u{633}'..='\u{636}' | '\u{69a}'..='\u{69e}' => 2560               // Arabic seen and sad
+    '\u{1400}'..='\u{167f}' => 2600                                     // Canadian syllabics
+    '\u{20a0}'..='\u{20c0}' => 2620                                     // currency signs
+    '\u{2100}'..='\u{2bff}' | '\u{1f000}'..='\u{1faff}' => emoji_width  // symbols
     else => match unicode.char_width(c) {
       0 => 0
-      2 => 2560
-      else => if unicode.is_lower(c) { 1639 } else { 2171 }
+      2 => emoji_width
+      _ if is_common(c) => if unicode.is_lower(c) { 1639 } else { 2171 }
+      else => if unicode.is_upper(c) { 2560 } else { 2200 }
     }
   }
 }
 
-pub fn width(text: Str, size: Int) -> Int {
+// These are mostly several letters or signs in one.
+fn is_very_wide(c: Char) -> Bool {
+  match c {
+    'Ǆ'..='ǆ' | 'Ǳ'..='ǳ' | 'Ꝏ' | 'ꟿ' | 'Ꙭ' | 'Ꚙ' => true
+    'ﬓ'..='ﬗ' | '\u{feb1}'..='\u{febe}' | 'ᙰ'..='ᙶ' | 'ᚁ'..='ᚚ' => true
+    '‱' | '⅒' | 'Ⅷ' | '⋘' | '⋙' | '⌦'..='⌫' | '⟵'..='⟿' | '⨌' => true
+    else => false
+  }
+}
+
+// A grapheme is a character with any marks that modify it.
+fn grapheme_width(grapheme: Str) -> Int {
+  chars = grapheme.char_list()
+
   // Decomposing lets an accented letter be measured from its plain one.
-  units = unicode.nfd(text).char_list().sum(c => char_width(c))
+  pieces = if unicode.is_letter(chars[0]) { unicode.nfd(grapheme).char_list() } else { chars }
+  units = pieces.sum(c => char_width(c))
+  if unicode.display_width(grapheme) >= 2 { max(units, emoji_width) } else { units }
+}
+
+pub fn width(text: Str, size: Int) -> Int {
+  units = unicode.graphemes(text).map(grapheme => grapheme_width(grapheme)).sum()
   (units * size).ceil_div(units_per_em)
+}
+
+// The room that a line needs. Its baseline is measured from its top.
+pub data Extent { baseline: Int, height: Int }
+
+// An uncommon letter may have two accents, or a long tail.
+pub fn extent(text: Str, size: Int) -> Extent {
+  (above, below) = if unicode.nfc(text).char_list().all(is_common) { (9, 3) } else { (11, 4) }
+  Extent { baseline: size * above / 10, height: size * (above + below) / 10 }
 }
 
 // Breaks the text at spaces. A word that's wider than `limit` gets a line to itself.

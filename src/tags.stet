@@ -41,8 +41,9 @@ pub fn for_label(label: Label, text_size: Int, has_lower_hole: Bool) -> Tag {
   for (text, size) in [(label.name, text_size), (label.caption, text_size * 5 / 8)] {
     for line in lettering.wrap(text, size, line_limit_in_ems * text_size) {
       widest = max(widest, lettering.width(line, size))
-      lines.push(Line { text: line, baseline: top + size * 9 / 10, size })
-      top += size * 6 / 5
+      extent = lettering.extent(line, size)
+      lines.push(Line { text: line, baseline: top + extent.baseline, size })
+      top += extent.height
     }
   }
 

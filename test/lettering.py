@@ -65,11 +65,12 @@ def check_tag(tag, text_size):
 
 
 def check(names, text_size):
-    # Each name is given with a child and without, since that changes its tag's height.
-    outline = "".join(f"{name}\n {name}\n" for name in names)
+    # Each name is given with a child and without, since that changes its tag's height. They're
+    # nested, because one very long arm would be slow to design.
+    outline = "".join(f"{' ' * depth}{name}\n" * 2 for depth, name in enumerate(names + ["I"]))
     run(outline, "--sheet-weight", 600, "--text-size", text_size)
     tags = [part for part in Page("out/parts.svg").parts() if part.kind == "tag"]
-    assert len(tags) == 2 * len(names)
+    assert len(tags) == 2 * len(names) + 2
     for tag in tags:
         check_tag(tag, text_size)
 
@@ -77,8 +78,8 @@ def check(names, text_size):
 # Forty of a character, at the largest size, show an error of a few thousandths in its width.
 # The bar that begins a caption can only be tried in one.
 printable = [c for c in glyphs if unicodedata.category(c)[0] not in "CZ" and c != "|"]
-for first in range(0, len(printable), 700):
-    check([f"I{c * 40}I" for c in printable[first : first + 700]], 50)
+for first in range(0, len(printable), 50):
+    check([f"I{c * 40}I" for c in printable[first : first + 50]], 50)
 check(["I | " + "|" * 40, "i " * 30], 50)
 for size in [3, 12, 50]:
     check(["j", "Åsa Öberg-Quigley | 1901–1987", "The year that we built the Wyjkq Wing"], size)
