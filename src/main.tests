@@ -216,3 +216,10 @@ test "a piped outline replaces earlier drawings, and empty files" with scenarios
     }
   })
 }
+
+test "the arrow between two right-to-left names still points from parent to child" with scenarios {
+  with_tool(() => {
+    expect run_command("- -w 1800 -o out", input: "אברהם\n  יצחק").exit_code == 0
+    expect saved("out/assembly.svg").contains(">\u{2068}אברהם\u{2069} → \u{2068}יצחק\u{2069}<")
+  })
+}
