@@ -4,6 +4,7 @@ import collections
 import math
 import random
 import re
+import unicodedata
 
 from drawings import SVG, Page, position, run
 
@@ -35,6 +36,14 @@ def check_for_cutting(part, text_size):
     assert all(float(line.get("font-size")) == text_size for line in part.lines)
 
 
+def as_shown(text):
+    """Returns the text without its isolates, which are all that may hold right-to-left runs."""
+    outside = re.sub("\u2068[^\u2069]*\u2069", "", text)
+    directions = {unicodedata.bidirectional(c) for c in outside}
+    assert not directions & {"R", "AL", "AN", "RLE", "RLO", "RLI"}, "it's shown from left to right"
+    return re.sub("[\u2068\u2069]", "", text)
+
+
 class Mobile:
     def __init__(self, options):
         self.sheet_weight = options["sheet-weight"] * 1e-6  # grams per square millimetre
@@ -58,7 +67,7 @@ class Mobile:
             assert (x, y) not in places, "no entry hides another"
             places.add((x, y))
             self.lengths[int(number.text)] = int(length.text.removesuffix(" mm"))
-            self.descriptions[int(number.text)] = ends.text
+            self.descriptions[int(number.text)] = as_shown(ends.text)
 
         self.ends = collections.defaultdict(list)
         for part in self.parts:
@@ -151,7 +160,8 @@ def check_report(process, mobile, options):
 def check(parents, given=HEAVY_STRING):
     """`parents` has the position of each name's parent, or None."""
     words = ["Al", "Bartholomew", "Zoë & Jo", "<李小龍>", "The year of the \"big\" move"]
-    names = [f"{words[i * 7 % 5]} n{i}" for i in range(len(parents))]
+    words += ["שרה", "أحمد", "Jo \u202eoJ"]
+    names = [f"{words[i * 3 % len(words)]} n{i}" for i in range(len(parents))]
     children = collections.defaultdict(list)
     for child, parent in enumerate(parents):
         children[parent].append(child)
