@@ -140,7 +140,7 @@ fn describe(mobile: Mobile, cord: Cord) -> Text {
 fn part_name(part: Part) -> Text {
   match part.kind {
     :ring => "ring"
-    :tag(label) => label.name
+    :tag(label) => lettering.isolated(label.name)
     :arm => "arm {part.holes[0].number}"
   }
 }

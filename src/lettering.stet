@@ -84,6 +84,11 @@ pub fn extent(text: Str, size: Int) -> Extent {
   Extent { baseline: size * above / 10, height: size * (above + below) / 10 }
 }
 
+// Keeps text that may run from right to left from reordering what's around it.
+pub fn isolated(text: Str) -> Text {
+  if text.char_list().all(is_common) { text } else { "\u{2068}{text}\u{2069}" }
+}
+
 // Breaks the text at spaces. A word that's wider than `limit` gets a line to itself.
 pub fn wrap(text: Str, size: Int, limit: Int) -> List<Text> {
   var lines = List<Text>()
