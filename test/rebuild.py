@@ -6,7 +6,7 @@ import random
 import re
 import unicodedata
 
-from drawings import SVG, Page, position, run
+from drawings import SVG, Page, Part, position, run
 
 DEFAULTS = {"string-weight": 200, "text-size": 12, "gap": 10, "sheet-width": 600}
 
@@ -34,6 +34,31 @@ def check_for_cutting(part, text_size):
         else:
             assert paint == ("none", "#f00"), "outlines and holes are red lines, to be cut"
     assert all(float(line.get("font-size")) == text_size for line in part.lines)
+
+
+def is_inside(outline, x, y):
+    edges = zip(outline, outline[1:] + outline[:1])
+    crossings = [a + (y - b) * (c - a) / (d - b) for (a, b), (c, d) in edges if (b > y) != (d > y)]
+    return sum(crossing > x for crossing in crossings) % 2 == 1
+
+
+def check_numbers_show(diagram):
+    """What's drawn later hides what's drawn earlier."""
+    corners = []
+    for group in diagram.groups("string", "ring", "tag", "arm"):
+        if group.get("class") == "string":
+            digits = group.find(f".//{SVG}text")
+            (x, y), (left, top) = position(digits), digits.get("origin")
+            half = 0.278 * float(digits.get("font-size")) * len(digits.text)
+            corners += [(left + x + dx, top + y - dy) for dx in (-half, half) for dy in (0, 2.5)]
+            continue
+
+        part = Part(group)
+        left, top, right, bottom = part.bounds()
+        for x, y in corners:
+            if left < x < right and top < y < bottom:
+                point = x - part.origin[0], y - part.origin[1]
+                assert not is_inside(part.outline, *point), "no part hides a string's number"
 
 
 def as_shown(text):
@@ -194,3 +219,6 @@ for size in [3, 5, 8, 13, 21, 34, 55, 89, 2000]:
 for given in [{"sheet-weight": 600}, SMALL_AND_CLOSE, LARGE_AND_WIDE]:
     for size in [2, 9, 60]:
         check(random_parents(size), given)
+
+check(random_parents(200), SMALL_AND_CLOSE)
+check_numbers_show(Page("out/assembly.svg"))
