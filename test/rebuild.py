@@ -80,6 +80,7 @@ class Mobile:
         assert [p.shape() for p in cut] == [p.shape() for p in self.parts], "the drawings match"
         check_apart_on_page(self.sheet, cut)
         check_apart_on_page(diagram, self.parts)
+        check_numbers_show(diagram)
         for part in cut:
             check_for_cutting(part, options["text-size"])
 
@@ -219,6 +220,4 @@ for size in [3, 5, 8, 13, 21, 34, 55, 89, 2000]:
 for given in [{"sheet-weight": 600}, SMALL_AND_CLOSE, LARGE_AND_WIDE]:
     for size in [2, 9, 60]:
         check(random_parents(size), given)
-
 check(random_parents(200), SMALL_AND_CLOSE)
-check_numbers_show(Page("out/assembly.svg"))
