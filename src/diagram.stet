@@ -81,7 +81,9 @@ fn picture(mobile: Mobile, origin: Point) -> Html {
 
   parts = List.filled_by(mobile.parts.size, at => draw_part(mobile.parts[at], generations[at]))
   cords = mobile.cords.map(cord => draw_cord(cord))
-  "<g transform=\"{svg.translate(origin)}\">\n{cords}{parts}</g>\n"
+
+  // The strings go on top, since a number can be wider than the gap beside its string.
+  "<g transform=\"{svg.translate(origin)}\">\n{parts}{cords}</g>\n"
 }
 
 fn draw_part(part: Part, generation: Int) -> Html {
