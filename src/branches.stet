@@ -108,6 +108,7 @@ fn Branch.weight_on(self, tie: Tie, materials: Materials) -> Weight {
 
 pub fn from_tag(tag: Tag, child: read Branch?, settings: Settings) -> Branch {
   claim is_sound(result, if child is some(only) { [only] } else { [] }, settings)
+  claim result.shape == :tag(tag)
 
   materials = settings.materials
   var branch = Branch {
@@ -131,7 +132,7 @@ pub fn from_tag(tag: Tag, child: read Branch?, settings: Settings) -> Branch {
 // `row` has a slot for each child, from left to right.
 pub fn from_arm(children: [Branch], row: [Slot], settings: Settings) -> Branch {
   require row.size == children.size
-  claim is_sound(result, children, settings)
+  claim is_sound(result, children, settings) and result.shape is :arm(_)
 
   lowered = row.map(slot => children[slot.child].sweep.lowered(slot.drop))
   places = sweeps.space_out(lowered, settings.gap)

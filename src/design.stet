@@ -31,6 +31,21 @@ spec fn is_sound(fitting: Fitting, settings: Settings) -> Bool {
     and branches.is_sound(fitting.branch, fitting.children, settings)
 }
 
+// A tag is sized and lettered for its own name, with or without room for a lower hole.
+spec fn is_shape_for(shape: Shape, kind: Kind, text_size: Int) -> Bool {
+  match kind {
+    :ring => shape == :tag(tags.ring)
+    :tag(label) => shape == :tag(tags.for_label(label, text_size, true))
+      or shape == :tag(tags.for_label(label, text_size, false))
+    :arm => shape is :arm(_)
+  }
+}
+
+spec fn are_shaped(fittings: [Fitting], all_pieces: [Piece], text_size: Int) -> Bool {
+  fittings.size == all_pieces.size
+    and every at, piece in all_pieces { is_shape_for(fittings[at].shape, piece.kind, text_size) }
+}
+
 // Each piece's branch was made from the branches of its own children, in their order.
 spec fn is_laid_out(fittings: [Fitting], all_pieces: [Piece], settings: Settings) -> Bool {
   fittings.size == all_pieces.size
@@ -51,6 +66,11 @@ pub fn for_hierarchy(members: [Member], settings: Settings) -> Design {
   // There's one tag for each name, and no other tag.
   claim pieces.labels(result.mobile.parts.map(part => part.kind))
     == members.map(member => member.label)
+
+  // Each part has the shape of what it's said to be.
+  claim every part in result.mobile.parts {
+    is_shape_for(part.shape, part.kind, settings.text_size)
+  }
 
   // Each tag hangs below its parent's.
   claim pieces.keeps_family(result.mobile.pieces(), members)
@@ -82,6 +102,7 @@ const height_prices: List<HeightPrice> = [12, 25, 50, 100, 200]
 fn most_compact(all_pieces: [Piece], settings: Settings) -> Layout {
   proved require pieces.is_tree(all_pieces)
   claim is_laid_out(result.fittings, all_pieces, settings)
+  claim are_shaped(result.fittings, all_pieces, settings.text_size)
   claim result.whole == result.fittings[0].branch
 
   var best = lay_out(all_pieces, settings, none)
@@ -99,12 +120,20 @@ fn Layout.size(self) -> i128 { i128(@whole.sweep.width()) * @whole.sweep.height(
 fn lay_out(all_pieces: [Piece], settings: Settings, height_price: HeightPrice?) -> Layout {
   proved require pieces.is_tree(all_pieces)
   claim is_laid_out(result.fittings, all_pieces, settings)
+  claim are_shaped(result.fittings, all_pieces, settings.text_size)
   claim result.whole == result.fittings[0].branch
 
   // A piece comes after its parent, so going backward finishes its children before it.
   var finished_children = List.filled(all_pieces.size, List<Branch>()), fittings = List<Fitting>()
   for at, piece in reverse all_pieces {
     invariant at > 0 and is_done_from(at, all_pieces, fittings, finished_children)
+    invariant every later in at..all_pieces.size {
+      is_shape_for(
+        fittings[all_pieces.size - 1 - later].shape,
+        all_pieces[later].kind,
+        settings.text_size,
+      )
+    }
 
     proof siblings_add_up(all_pieces, at)
     var children = replace(edit finished_children[at], [])
@@ -134,6 +163,7 @@ fn branch_for(
 ) -> Branch {
   require kind is :arm or children.size <= 1
   claim branches.is_sound(result, children, settings)
+  claim is_shape_for(result.shape, kind, settings.text_size)
 
   match kind {
     :ring => branches.from_tag(tags.ring, children.first(), settings)

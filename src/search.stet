@@ -15,7 +15,7 @@ fn cost(branch: Branch, height_price: HeightPrice) -> (Int, Int) {
 }
 
 pub fn best_branch(children: [Branch], settings: Settings, height_price: HeightPrice) -> Branch {
-  claim branches.is_sound(result, children, settings)
+  claim branches.is_sound(result, children, settings) and result.shape is :arm(_)
 
   climbs = starting_rows(children).map(row => climb(children, row, settings, height_price))
   climbs.min_by(branch => cost(branch, height_price)) else panic("there's a starting row")
@@ -40,7 +40,7 @@ fn layers(branch: Branch) -> Size { branch.sweep.radii.size }
 
 // Keeps each change that helps, until none does.
 fn climb(children: [Branch], start: [Slot], settings: Settings, price: HeightPrice) -> Branch {
-  claim branches.is_sound(result, children, settings)
+  claim branches.is_sound(result, children, settings) and result.shape is :arm(_)
 
   var row = copy start, best = branches.from_arm(children, start, settings)
   var tries = 0, at = 0, slots_without_gain = 0
