@@ -83,13 +83,16 @@ class Part:
         xs, ys = zip(*map(self.on_page, self.outline))
         return min(xs), min(ys), max(xs), max(ys)
 
-    def area_and_moment(self):
-        area = moment = 0
+    def area_and_moments(self):
+        """Returns the area, and its moments about x = 0 and y = 0."""
+        area = moment = y_moment = 0
         for (x0, y0), (x1, y1) in zip(self.outline, self.outline[1:] + self.outline[:1]):
             cross = x0 * y1 - x1 * y0
             area += cross / 2
             moment += cross * (x0 + x1) / 6
-        for (x, _), radius in self.circles:
+            y_moment += cross * (y0 + y1) / 6
+        for (x, y), radius in self.circles:
             area -= math.pi * radius**2
             moment -= math.pi * radius**2 * x
-        return area, moment
+            y_moment -= math.pi * radius**2 * y
+        return area, moment, y_moment

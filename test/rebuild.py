@@ -136,8 +136,9 @@ class Mobile:
         if part.kind == "tag":
             self.family[string] = (parent_name, part.name)
 
-        area, moment = part.area_and_moment()
+        area, moment, y_moment = part.area_and_moments()
         weight, torque = area * self.sheet_weight, (moment - area * pivot_x) * self.sheet_weight
+        righting = (y_moment - area * pivot_y) * self.sheet_weight
         xs, ys = zip(*part.outline)
         own = (top + min(ys), top + max(ys), max(abs(x - pivot_x) for x in xs))
         row = []
@@ -152,8 +153,11 @@ class Mobile:
             assert solids[0][0] >= own[1] + 15 - 1e-6, "there's room for knots"
             weight += below + length * self.string_weight
             torque += (below + length * self.string_weight) * (x - pivot_x)
+            righting += (below + length * self.string_weight) * (y - pivot_y)
             row.append((x - pivot_x, solids + [(start, start + length, 0)]))
         assert abs(torque / weight) < 0.0051, f"the part on string {string} hangs level"
+        least = 8 if part.kind == "arm" else 3  # The smallest tag is only 15 mm high.
+        assert righting / weight > least, "its weight acts below its top hole, so it swings back"
 
         gap = self.gap - 1e-6
         for i, (x, solids) in enumerate(row):
@@ -221,3 +225,7 @@ for given in [{"sheet-weight": 600}, SMALL_AND_CLOSE, LARGE_AND_WIDE]:
     for size in [2, 9, 60]:
         check(random_parents(size), given)
 check(random_parents(200), SMALL_AND_CLOSE)
+
+# A short branch beside a long one puts the pivot low on the arch, near one end.
+for given in [{"sheet-weight": 600}, SMALL_AND_CLOSE, LARGE_AND_WIDE]:
+    check([None] * 12 + list(range(11, 150)), given)
