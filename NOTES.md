@@ -10,6 +10,10 @@
   The search isn't exhaustive, and it's free to reorder children, so birth order isn't kept.
 - **Can a name have two parents?** No. A couple shares a tag, or the tree is written as a pedigree,
   with a person's parents below them.
+- **Should the lettering be saved as outlines?** It's saved as text, so it can be edited, but the
+  cutter's software picks the font. Outlines would always fit, but need a font in the program.
+- **Should a large family be split over several arms?** Each name's children share one arm, so 300
+  names in one list need an arm over 13 m long. There's only a warning.
 
 ## Rules that must always hold
 1. Every arm hangs level: its pivot is over the centre of weight of the arm and all that's below it.
@@ -27,9 +31,10 @@
 - Invisible characters before a name, such as a zero-width space, are ignored. A line that has only
   those and white space is blank.
 - Names wrap at spaces, at about seven times the text size. A word is never broken.
+- A line of lettering is 1.2 times its size high, or 1.5 times if it has anything but the common
+  Latin, Greek and Cyrillic letters and punctuation.
 - Strings are numbered in the outline's order, from 1 at the ring, and are whole millimetres long.
 - There's at least 15 mm of free string above each part, for tying.
-- Each name's children share one arm, however many there are.
 - An arm is 10 mm deep, and deeper from a span of 400 mm, up to 40 mm.
 - The same outline and options always give the same files.
 - Earlier drawings in the folder are replaced, but the outline never is. Piped text could have come

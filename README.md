@@ -16,12 +16,13 @@ Give it that outline (or `-` for standard input), and your sheet's weight in gra
 3 mm plywood is about 1800, and stiff card about 600.
 
     $ out/mobile examples/family.txt --sheet-weight 1800 --out tmp/family
-    14 tags, 5 arms and 19 strings weigh 52.4 g, and turn in a space 177 mm across and 590 mm high.
-    Saved assembly.svg, and parts.svg at 581 by 96 mm.
+    14 tags, 5 arms and 19 strings weigh 52.5 g, and turn in a space 175 mm across and 600 mm high.
+    Saved assembly.svg, and parts.svg at 583 by 96 mm.
 
 - **parts.svg** has the tags, the arms and a ring for the ceiling hook, at full size. Cut the red
   lines and engrave the black lettering. Each hole has the number of its string.
-- **assembly.svg** shows the finished mobile, and lists each string's length from hole to hole.
+- **assembly.svg** shows the finished mobile, and lists each string's length between the centres of
+  its holes.
 
 | Option | Default | |
 |-|-|-|
@@ -40,19 +41,20 @@ ASCII, so look over parts.svg in your cutter's software before you cut.
 ## What's proved
 These hold of every finished design, whatever the names, the options and the search's choices.
 src/physics.stet says what the first two mean.
-- **Every part hangs level.** Its top hole is within 0.005 mm of the centre of weight of the part and
-  all that's below it, with every string counted and every hole cut out. The total weight is right too.
+- **Every part hangs level.** Measured sideways, its top hole is within 0.005 mm of the centre of
+  weight of the part and all that's below it, with every string counted and every hole cut out. The
+  total weight is right too.
 - **Branches have room to turn.** However the arms turn, any two parts are at least the gap apart, and
   so are a string and any part that it isn't tied to. Each part's outline is within the space that's
   allowed for it.
-- **Every name that was read has one tag,** and there's no other tag. It hangs from its parent's tag,
-  or from the ring, with at most an arm between them.
+- **Every name that was read has one tag,** which was made for that name, and there's no other tag.
+  It hangs from its parent's tag, or from the ring, with at most an arm between them.
 - **Each string number is on exactly two holes, on two different parts,** and no hole has another
   number. Those holes are where the string starts and ends.
 
 The proofs start at the list of names and end at the design, before it's drawn. They take each part's
-own area and centre of weight from the program's formulas, and treat parts as flat and strings as
-plumb lines. They don't show that a run finishes.
+own area and centre of weight, and each tag's size and lettering, from the program's formulas. They
+treat parts as flat and strings as plumb lines, and don't show that a run finishes.
 
 ## What's checked on every run
 The proofs rely on these, and the program would stop before saving if one failed: every branch has
@@ -62,12 +64,16 @@ carries at most one string, and a tag is large enough for its corners and its to
 ## What's only tested
 - Reading the outline and the options, and that a run finishes, for up to 2,000 names.
 - That those areas and centres are the real outlines'. A separate model weighs generated families.
+- That a part swings back when it's nudged, and that the mobile fits the space that's printed.
 - That holes and lettering are inside their parts, that a tag's lettering spells its name, and that
-  parts don't overlap on the sheet. test/lettering.py measures each character that Liberation Sans
-  has, which shares Arial's widths, and is skipped without that font. Other characters aren't measured.
+  parts don't overlap on the sheet. test/lettering.py measures each character, up to U+FFFF, of
+  Liberation Sans, which shares Arial's widths, and of DejaVu Sans, and is skipped without those
+  fonts. Emoji get the width of Noto's. Other characters and fonts, such as for Chinese or Hindi,
+  aren't measured, and nor are joined letters or piles of marks.
 - That the two SVG files show the design, at full size, with red cut lines and black lettering.
   test/rebuild.py strings up mobiles from the files alone, and checks their balance, room to turn,
   room for knots, names, numbers and printed summary.
-- That the outline isn't saved over, and that a power cut never leaves two drawings that don't match.
+- That the outline isn't saved over, that a full disk leaves the earlier drawings, and that neither a
+  power cut nor a second run at the same time leaves two drawings that don't match.
 - That the search saves room, and never does worse than level strings in the outline's order. It
   doesn't promise the smallest mobile.

@@ -223,3 +223,13 @@ test "the arrow between two right-to-left names still points from parent to chil
     expect saved("out/assembly.svg").contains(">\u{2068}אברהם\u{2069} → \u{2068}יצחק\u{2069}<")
   })
 }
+
+const readme: [u8] = embed "../README.md"
+const family_example: [u8] = embed "../examples/family.txt"
+
+test "the example prints what README.md says" with scenarios {
+  with_tool(() => {
+    printed = run_command("- --sheet-weight 1800 --out out", input: family_example).stdout.lines()
+    expect printed.size == 2 and printed.all(line => readme.contains(line))
+  })
+}
