@@ -155,7 +155,6 @@ pub fn from_arm(children: [Branch], row: [Slot], settings: Settings) -> Branch {
 
   (arm, weight) = balance_arm(bar, children, ties, settings.materials)
   sweep = sweep_of_arm(arm, lowered, places, first_layer, settings.gap)
-  prove every i, child in children { hangs_below(:arm(arm), child, ties[i], settings.gap) }
   prove every i, child in children { sweeps_child(sweep, arm.pivot, child, ties[i]) } by {
     child_is_swept(sweep, arm.pivot, child, ties[i], lowered[slots[i]], first_layer)
   }

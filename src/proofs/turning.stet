@@ -109,7 +109,6 @@ proof fn siblings_are_spaced(
   spec upper = fittings[parent]
   spec a_place = pieces.count_below(all_pieces[..a], parent)
   spec b_place = pieces.count_below(all_pieces[..b], parent)
-  prove mobile.cords[b - 1].lower == b and all_pieces[b].parent == parent
   siblings_around(all_pieces[..max(a, b)], min(a, b), parent)
   prove is_sound(upper, settings)
     and is_sound(fittings[a], settings)
