@@ -1,19 +1,10 @@
 # Notes
 
 ## Open questions about the spec
-- **What is "the weight of their sheet material"?** It's taken as grams per square metre, and arms
-  and tags are cut from the same sheet. Strings have a weight too, which has a default.
-- **Where does a parent's name go?** On a tag of its own, with its children hanging below it.
-- **Which two holes does the top string have?** A ring for the ceiling hook is cut with the other
-  parts, so that this string has two holes like the rest. The hook's opening has no number.
-- **What is "compact"?** The least width times height of the space that the turning mobile needs.
-  The search isn't exhaustive, and it's free to reorder children, so birth order isn't kept.
-- **Can a name have two parents?** No. A couple shares a tag, or the tree is written as a pedigree,
-  with a person's parents below them.
-- **Should the lettering be saved as outlines?** It's saved as text, so it can be edited, but the
-  cutter's software picks the font. Outlines would always fit, but need a font in the program.
-- **Should a large family be split over several arms?** Each name's children share one arm, so 300
-  names in one list need an arm over 13 m long. There's only a warning.
+- **What if a leftover sheet can't be told from another file?** A parts-N.svg that can't be read, or
+  that's a link out of the folder, stops the run with 2. It might be another mobile's sheet.
+- **What if the outline is itself a leftover sheet?** It can't be removed, and it can't stay beside
+  the new diagram, so the run stops with 2. An outline that only quotes the title just stays.
 
 ## Rules that must always hold
 1. Every arm hangs level: its pivot is over the centre of weight of the arm and all that's below it.
@@ -22,8 +13,24 @@
 4. Each string number is on exactly two holes, on two different parts.
 5. Every part can be cut and used: its holes and its lettering are inside its outline.
 6. The assembly diagram and the outlines show the same mobile.
+7. With `--bed`, every part is whole on exactly one sheet, at least 3 mm from its edges and from the
+   other parts, and the diagram names that sheet.
+8. The folder never has a diagram beside a sheet that this program drew for another mobile.
 
 ## Other rules
+- The sheet's weight is in grams per square metre, and arms and tags are cut from the same sheet.
+- A parent has a tag of its own, with its children below it. A name has only one parent, so a couple
+  shares a tag, or the tree is written as a pedigree.
+- The top string's upper hole is in a ring for the ceiling hook, whose opening has no number.
+- "Compact" is the least width times height of the space that the turning mobile needs. The search is
+  free to reorder children, so birth order isn't kept.
+- Lettering is saved as text, and not as outlines.
+- Without `--bed`, each name's children share one arm, however long. With it, the mobile is the same
+  if all its parts fit. Otherwise children are spread, where needed, over arms that hang from one
+  another. Every arm carries at least two strings, and only arms come between a tag and its parent's.
+- Parts aren't turned to fit the bed. No sheet is empty, and small parts fill earlier sheets.
+- A tag that's too large for the bed is reported before any children that can't be hung. Both are
+  refused with a line number, and change no file.
 - Every line that isn't blank is a name. There are no comments, and two people may share a name.
 - A name's siblings have exactly its indentation. A tab never equals some number of spaces.
 - Runs of white space in a name become one space. A control character other than a tab, or a line
@@ -33,13 +40,17 @@
 - Names wrap at spaces, at about seven times the text size. A word is never broken.
 - A line of lettering is 1.2 times its size high, or 1.5 times if it has anything but the common
   Latin, Greek and Cyrillic letters and punctuation.
-- Strings are numbered in the outline's order, from 1 at the ring, and are whole millimetres long.
+- Strings are numbered from 1 at the ring, with tags in the outline's order, and each after the string
+  above it. They're whole millimetres long.
 - There's at least 15 mm of free string above each part, for tying.
 - An arm is 10 mm deep, and deeper from a span of 400 mm, up to 40 mm.
 - The same outline and options always give the same files.
-- Earlier drawings in the folder are replaced, but the outline never is. Piped text could have come
-  from any file, so then only an SVG or an empty file is replaced.
-- A full disk, or a drawing that's read-only or a link, stops the run with both drawings unchanged.
-  A drawing that's replaced keeps its permissions.
-- A run that's cut short may leave parts.svg with no diagram, but never with the wrong one.
+- Every run removes each parts.svg or parts-N.svg that it doesn't write, if that has the title of this
+  program's parts drawings. N is 1, 2 and so on, so parts-0.svg and parts-01.svg stay.
+- Earlier drawings in the folder are replaced or removed, but the outline never is. Piped text could
+  have come from any file, so then only an SVG or an empty file may go.
+- A full disk, or a drawing to replace or remove that's read-only or a link, stops the run with every
+  drawing unchanged. A drawing that's replaced keeps its permissions.
+- A run that's cut short may leave sheets with no diagram, but never with the wrong one. It may also
+  leave hidden files named .mobile-draft-N, which the next run removes.
 - Runs that save in the same folder take turns, unless its disk has no locks.
