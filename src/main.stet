@@ -1,6 +1,5 @@
 // The command: reads an outline of names, and saves the drawings of its mobile.
 import cli
-import file_changes
 import io
 import system
 import ./balance { Materials }
@@ -10,6 +9,7 @@ import ./design
 import ./diagram
 import ./geometry { mm }
 import ./hierarchy
+import ./saving { Drawing, OverwritesOutline }
 
 // Turns a hierarchy of names into a balanced hanging mobile, and saves its drawings.
 data Options {
@@ -44,8 +44,6 @@ fn Options.settings(self) -> Settings {
   }
 }
 
-type OverwritesOutline = surely | perhaps(name: Text)
-
 // Also says which file was read, if that's known. Standard input is one too, after `< file`.
 fn read_outline(path: Path?) -> (List<u8>, io.Stat?) {
   if path is some(name) { return (io.reader(name).read_all(), io.stat(name)) }
@@ -53,52 +51,14 @@ fn read_outline(path: Path?) -> (List<u8>, io.Stat?) {
   (file.read_all(), file.stat())
 }
 
-// A pipe doesn't say where its text came from, so then only an SVG or an empty file may go.
-fn protect_outline(source: io.Stat?, folder: Path) {
-  for name in ["parts.svg", "assembly.svg"] {
-    found = io.stat("{folder}/{name}") else continue
-    if source is some(file) and file.kind is :file {
-      if found.is_same_file(file) { fail OverwritesOutline.surely }
-    } else if found.kind is :file and found.size > 0 {
-      is_svg = io.read("{folder}/{name}").trim_end().ends_with("</svg>")
-      if not is_svg { fail OverwritesOutline.perhaps(name) }
-    }
-  }
-}
-
-// Two runs at once could otherwise leave one drawing each. Some network disks have no locks, and
-// that's no reason to save nothing there.
-fn take_turn(folder: io.Folder) -> io.Lock? {
-  folder.lock() catch io.Error { reason: :unsupported, .. } { return none }
-}
-
-// Writes a file under a hidden name, and only gives it its own once `first` has succeeded.
-fn save_after(folder: io.Folder, name: Str, text: Str, first: fn() fails io.Error) {
-  file_changes.save_many((edit batch) => {
-    batch.stage(folder, name, file_changes.SaveOptions { mode: 0o666 }, add => add(text))
-    first()
-  })
-}
-
-// Both drawings are written before either is replaced. Then the old diagram goes first and the new
-// one comes last, so a run that's cut short can't leave a diagram beside the wrong parts.
-fn save(path: Path, parts: Str, assembly: Str) {
-  folder = io.Folder.open_or_create(path)
-  _lock = take_turn(folder)
-  save_after(folder, "assembly.svg", assembly, () => {
-    save_after(folder, "parts.svg", parts, () => folder.remove("assembly.svg"))
-  })
-}
-
 fn run(options: Options) {
-  folder = options.out.path()
   (outline, source) = read_outline(options.outline.path())
   members = hierarchy.parse(outline)
-  protect_outline(source, folder)
 
   plan = design.for_hierarchy(members, options.settings())
   sheet = cutting.lay_out(plan.mobile, options.sheet_width * mm)
-  save(folder, parts: cutting.draw(plan.mobile, sheet), assembly: diagram.draw(plan))
+  parts = Drawing { name: "parts.svg", text: cutting.draw(plan.mobile, sheet) }
+  saving.save(options.out.path(), [parts], diagram.draw(plan), source)
 
   Console.print(diagram.summary(plan))
   Console.print(

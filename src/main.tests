@@ -1,6 +1,4 @@
 // These tests run the real main on a simulated machine.
-import file_details
-import system { FakeDisk }
 import server/scenarios { CommandResult, check_concurrent, read_file, run_command, write_file }
 
 fn with_tool(scene: fn()) {
@@ -110,20 +108,6 @@ test "a missing weight, or a number that's out of range, exits with 2" with scen
   with_tool(() => { expect run_command("family -o out {options}").exit_code == 2 })
 }
 
-test "a power cut never leaves two drawings that don't match"
-    with Fs, Disk, FileInfo, FileControl = FakeDisk.new() {
-  save("out", parts: "old", assembly: "old")
-  Disk.power_loss_after = each(0..30)
-  save("out", parts: "new", assembly: "new") catch _ {}
-  Disk.restart(each(0..4))
-  if Fs.files.get("out/assembly.svg") is some(assembly) {
-    expect io.read("out/parts.svg") == assembly
-  }
-
-  save("out", parts: "next", assembly: "next")
-  expect files_in("out") == [("assembly.svg", "next"), ("parts.svg", "next")]
-}
-
 test "two runs into one folder leave one run's drawings" with scenarios {
   with_tool(() => {
     write_file("club", "Di\n  Ed\n")
@@ -147,41 +131,6 @@ test "a full disk leaves the earlier drawings" with scenarios {
     expect run_command("- -w 1800 -o out", input: "a\n".repeat(20)).exit_code == 2
     expect read_file("out/assembly.svg") == before
   })
-}
-
-fn files_in(folder: Path) -> List<(Text, Text)> {
-  io.list_names(folder).map(name => ("{name}", io.read_text("{folder}/{name}")))
-}
-
-test "with any amount of room, a save replaces both drawings or changes nothing"
-    with Fs, Disk, FileInfo, FileControl = FakeDisk.new() {
-  save("out", parts: "old parts", assembly: "old assembly")
-  before = files_in("out")
-  room = each(0..30)
-  Fs.free_bytes = room
-  save("out", parts: "the new parts", assembly: "the new assembly") catch _ {
-    expect room < 29 and files_in("out") == before
-    return
-  }
-
-  expect files_in("out") == [("assembly.svg", "the new assembly"), ("parts.svg", "the new parts")]
-}
-
-test "if either drawing is read-only, neither is changed"
-    with Fs, Disk, FileInfo, FileControl = FakeDisk.new() {
-  save("out", parts: "old", assembly: "old")
-  file_details.chmod("out/{each("parts.svg", "assembly.svg")}", 0o444)
-  expect save("out", parts: "new", assembly: "new") fails io.Error { reason: :denied, .. }
-  expect files_in("out") == [("assembly.svg", "old"), ("parts.svg", "old")]
-}
-
-test "a private drawing stays private" with Fs, Disk, FileInfo, FileControl = FakeDisk.new() {
-  save("out", parts: "old", assembly: "old")
-  (private, public) = each(("parts.svg", "assembly.svg"), ("assembly.svg", "parts.svg"))
-  file_details.chmod("out/{private}", 0o600)
-  save("out", parts: "new", assembly: "new")
-  expect file_details.metadata("out/{private}", follow: false)?.mode == 0o600
-  expect file_details.metadata("out/{public}", follow: false)?.mode == 0o644
 }
 
 test "an outline that's piped in from the folder isn't saved over" with scenarios {
