@@ -6,6 +6,9 @@ import ./svg
 
 const spacing = 3 * mm
 
+// Later runs know a parts drawing by this, so changing it would leave old sheets in their folders.
+const title = "Parts of a mobile: cut red, engrave black"
+
 // `origins` has the place of each part's (0, 0).
 pub data Sheet { width: Int, height: Int, origins: List<Point> }
 
@@ -50,8 +53,20 @@ pub fn draw(mobile: Mobile, sheet: Sheet) -> Text {
       """)
   }
 
-  svg.document("Parts of a mobile: cut red, engrave black", sheet.width, sheet.height, groups)
+  svg.document(title, sheet.width, sheet.height, groups)
 }
+
+// A drawing's title is its first. An editor that saves it again may give that element attributes.
+pub fn has_parts_title(contents: [u8]) -> Bool {
+  (_, some(element)) = contents.cut_bytes("<title") else return false
+  (_, some(text)) = element.cut('>') else return false
+  text.cut_bytes("</title").0.trim() == title.bytes
+}
+
+expect has_parts_title("<svg>\n<title\n  id=\"title1\">{title}</title></svg>")
+expect not has_parts_title("<svg><title>Mine</title><g><title>{title}</title></g></svg>")
+expect not has_parts_title("<svg><title>{title}, edited</title></svg>")
+expect not has_parts_title("<svg><text>{title}</text></svg>")
 
 type Width = Int where 100 <= it <= 2000
 

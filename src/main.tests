@@ -75,6 +75,35 @@ test "earlier drawings are replaced, by the same files as in a new folder" with 
   })
 }
 
+test "a sheet that's left from another mobile is removed" with scenarios {
+  with_tool(() => {
+    expect run_command("- -w 1800 -o out", input: "Di").exit_code == 0
+    write_file("out/parts-2.svg", saved("out/parts.svg"))
+    expect run_command("family -w 1800 -o out").exit_code == 0
+    expect read_file("out/parts-2.svg") is none
+  })
+}
+
+test "an outline that's a leftover sheet stays, and gets no new diagram beside it" with scenarios {
+  with_tool(() => {
+    expect run_command("family -w 1800 -o out").exit_code == 0
+    (sheet, assembly) = (saved("out/parts.svg"), saved("out/assembly.svg"))
+    write_file("out/parts-2.svg", sheet)
+    expect run_command("out/parts-2.svg -w 1800 -o out").exit_code == 2
+    expect saved("out/parts-2.svg") == sheet and saved("out/assembly.svg") == assembly
+  })
+}
+
+test "an outline that quotes the parts' title isn't removed" with scenarios {
+  outline = "Ann\n  <title>Parts of a mobile: cut red, engrave black</title>\n"
+  with_tool(() => {
+    write_file("parts-2.svg", outline)
+    expect run_command("parts-2.svg -w 1800 -o .").exit_code == 0
+    expect run_command("- -w 1800 -o .", input: outline).exit_code == 2
+    expect saved("parts-2.svg") == outline
+  })
+}
+
 test "standard input gives the same mobile as a file" with scenarios {
   with_tool(() => {
     expect run_command("family -w 1800 -o a")

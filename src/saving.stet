@@ -1,6 +1,7 @@
 // Puts a mobile's drawings in a folder, without losing the outline or mixing up two mobiles.
 import file_changes
 import io
+import ./cutting
 
 pub data Drawing { name: Text, text: Text }
 
@@ -9,19 +10,23 @@ pub type OverwritesOutline = surely | perhaps(name: Text)
 const diagram_name = "assembly.svg"
 const draft_prefix = ".mobile-draft-"
 
-// Every drawing is written before any is replaced. Then the old diagram goes first and the new one
-// comes last, so a run that's cut short can't leave a diagram beside the wrong parts.
+// Every drawing is written before any is replaced or removed. Then the old diagram goes first and
+// the new one comes last, so a run that's cut short can't leave a diagram beside the wrong parts.
 // `outline` is the file that the names were read from, if that's known.
 pub fn save(path: Path, sheets: [Drawing], assembly: Str, outline: io.Stat? = none) {
   folder = io.Folder.open_or_create(path)
   _lock = take_turn(folder)
   drawings = sheets + [Drawing { name: diagram_name, text: assembly }]
   names = drawings.map(drawing => drawing.name)
-  for name in names { protect_outline(outline, path, name) }
-  for name in names.reversed() { check_replaceable(folder, name) }
+  leftovers = folder.list_names().filter(name => {
+    is_sheet_name(name) and not names.has(name) and is_earlier_sheet(outline, path, name)
+  })
+
+  for name in leftovers + names { protect_outline(outline, path, name) }
+  for name in (leftovers + names).reversed() { check_replaceable(folder, name) }
 
   remove_drafts(folder)
-  replace_drawings(folder, drawings) catch e {
+  replace_drawings(folder, drawings, leftovers) catch e {
     remove_drafts(folder) catch _ {}  // The first failure says more, and the next run tries again.
     fail e
   }
@@ -31,6 +36,24 @@ pub fn save(path: Path, sheets: [Drawing], assembly: Str, outline: io.Stat? = no
 // that's no reason to save nothing there.
 fn take_turn(folder: io.Folder) -> io.Lock? {
   folder.lock() catch io.Error { reason: :unsupported, .. } { return none }
+}
+
+// parts.svg, parts-1.svg, parts-2.svg and so on.
+fn is_sheet_name(name: Str) -> Bool {
+  if name == "parts.svg" { return true }
+  number = name.strip_prefix("parts-")?.strip_suffix(".svg") else return false
+  number.bytes.first() is some('1'..='9') and number.bytes.all(c => c.is_digit())
+}
+
+// A file that can't be read might be a sheet, so that failure stops the run.
+fn is_earlier_sheet(outline: io.Stat?, folder: Path, name: Str) -> Bool {
+  found = io.stat("{folder}/{name}") else return false
+  if found.kind is not :file { return false }
+  contents = io.read("{folder}/{name}")
+
+  // An outline can quote the title without being a drawing.
+  is_outline = outline is some(file) and found.is_same_file(file)
+  cutting.has_parts_title(contents) and (is_svg(contents) or not is_outline)
 }
 
 // A pipe doesn't say where its text came from, so then only an SVG or an empty file may go.
@@ -45,7 +68,7 @@ fn protect_outline(outline: io.Stat?, folder: Path, name: Str) {
 
 fn is_svg(contents: [u8]) -> Bool { contents.trim_end().ends_with("</svg>") }
 
-// A rename would replace a link or a read-only file. A save refuses those, so this begins one.
+// A rename or a removal would take a link or a read-only file. A save won't, so this begins one.
 fn check_replaceable(folder: io.Folder, name: Str) {
   if folder.exists(name) {
     file_changes.with_uncommitted_file_in(folder, name, file_changes.SaveOptions {}, _ => {})
@@ -54,7 +77,7 @@ fn check_replaceable(folder: io.Folder, name: Str) {
 
 // The diagram is the last drawing. `file_changes.save_many` won't do here, since it starts to put
 // files in place once it has 200.
-fn replace_drawings(folder: io.Folder, drawings: [Drawing]) {
+fn replace_drawings(folder: io.Folder, drawings: [Drawing], leftovers: [Text]) {
   drafts = List.filled_by(drawings.size, at => "{draft_prefix}{at}")
   for at, drawing in drawings {
     folder.stage(drawing.name, drawing.text, at: drafts[at], durable: false)
@@ -62,6 +85,7 @@ fn replace_drawings(folder: io.Folder, drawings: [Drawing]) {
 
   folder.sync_all(drafts)
   folder.remove(diagram_name)
+  for name in leftovers { folder.remove(name, durable: false) }
   last = drawings.size - 1
   for at, sheet in drawings[..last] { folder.rename(drafts[at], sheet.name, durable: false) }
   folder.sync()

@@ -3,6 +3,8 @@ import system { FakeDisk }
 
 with Fs, Disk, FileInfo, FileControl = FakeDisk.new()
 
+const title = "<title>Parts of a mobile: cut red, engrave black</title>"
+
 // Saves a mobile in out/. With no count, its parts are in parts.svg.
 fn save_mobile(mobile: Str, count: Size? = none) {
   save("out", sheets_of(mobile, count), diagram_of(mobile))
@@ -11,7 +13,7 @@ fn save_mobile(mobile: Str, count: Size? = none) {
 fn diagram_of(mobile: Str) -> Text { "<svg>{mobile}</svg>" }
 
 fn sheets_of(mobile: Str, count: Size?) -> List<Drawing> {
-  text = "<svg>parts of {mobile}</svg>"
+  text = "<svg>{title}{mobile}</svg>"
   sheet_count = count else return [Drawing { name: "parts.svg", text }]
   List.filled_by(sheet_count, at => Drawing { name: "parts-{at + 1}.svg", text })
 }
@@ -26,33 +28,36 @@ fn files_in(folder: Path) -> List<Drawing> {
   io.list_names(folder).map(name => Drawing { name, text: io.read_text("{folder}/{name}") })
 }
 
+// How many sheets there are before a run and after it.
+fn each_change() -> (Size?, Size?) { each((none, none), (none, 2), (2, none), (3, 2), (2, 3)) }
+
 test "a power cut never leaves two drawings that don't match" {
-  count: Size? = each(none, 3)
-  save_mobile("old", count)
+  (before, after) = each_change()
+  save_mobile("old", before)
   Disk.power_loss_after = each(0..50)
-  save_mobile("new", count) catch _ {}
+  save_mobile("new", after) catch _ {}
   Disk.restart(each(0..4))
   if io.exists("out/assembly.svg") {
     shown = files_in("out").filter(file => not file.name.starts_with("."))
-    expect shown == all_drawings("old", count) or shown == all_drawings("new", count)
+    expect shown == all_drawings("old", before) or shown == all_drawings("new", after)
   }
 
-  save_mobile("next", count)
-  expect files_in("out") == all_drawings("next", count)
+  save_mobile("next", before)
+  expect files_in("out") == all_drawings("next", before)
 }
 
 test "with any amount of room, a save replaces both drawings or changes nothing" {
-  count: Size? = each(none, 3)
-  save_mobile("old", count)
-  needed = all_drawings("the new", count).sum(drawing => drawing.text.size)
+  (before, after) = each_change()
+  save_mobile("old", before)
+  needed = all_drawings("the new", after).sum(drawing => drawing.text.size)
   room = each(0..=needed)
   Fs.free_bytes = room
-  save_mobile("the new", count) catch _ {
-    expect room < needed and files_in("out") == all_drawings("old", count)
+  save_mobile("the new", after) catch _ {
+    expect room < needed and files_in("out") == all_drawings("old", before)
     return
   }
 
-  expect files_in("out") == all_drawings("the new", count)
+  expect files_in("out") == all_drawings("the new", after)
 }
 
 test "a disk that fills up at the last of 250 sheets leaves all the earlier ones" {
@@ -63,12 +68,51 @@ test "a disk that fills up at the last of 250 sheets leaves all the earlier ones
 }
 
 test "if either drawing is read-only, neither is changed" {
-  count: Size? = each(none, 3)
-  save_mobile("old", count)
+  (before, after) = each_change()
+  save_mobile("old", before)
+  names = io.list_names("out")
+  file_details.chmod("out/{names[each(0..names.size)]}", each(0o444, 0))
+  expect save_mobile("new", after) fails io.Error { reason: :denied, .. }
+  Fs.ignores_modes = true
+  expect files_in("out") == all_drawings("old", before)
+}
+
+test "a link to a sheet stops the run, whether it would be replaced or removed" {
+  save_mobile("old", 1)
+  file_details.make_symlink("parts-1.svg", "out/parts-2.svg")
   before = files_in("out")
-  file_details.chmod("out/{before[each(0..before.size)].name}", 0o444)
-  expect save_mobile("new", count) fails io.Error { reason: :denied, .. }
+  expect save_mobile("new", each(none, 1, 2)) fails io.Error { reason: :denied, .. }
   expect files_in("out") == before
+}
+
+test "only a file with a sheet's name and the parts' title is removed" {
+  sheet = "<svg>{title}</svg>"
+  (name, text, is_removed) = each(
+    ("parts.svg", sheet, true),
+    ("parts-20.svg", sheet, true),
+    ("parts-99999999999999999999.svg", sheet, true),
+    ("parts.svg", "<svg><title>My own parts</title></svg>", false),
+    ("parts-2.svg", "Ann", false),
+    ("parts-2.svg", "", false),
+    ("parts-2.svg/parts.svg", sheet, false),
+    ("parts-.svg", sheet, false),
+    ("parts-0.svg", sheet, false),
+    ("parts-02.svg", sheet, false),
+    ("parts-2a.svg", sheet, false),
+    ("parts-2.svg.bak", sheet, false),
+    ("old-parts-2.svg", sheet, false),
+  )
+  Fs.files["out/{name}"] = copy text.bytes
+  save_mobile("new", 1)
+  expect Fs.files.has("out/{name}") == not is_removed
+}
+
+test "a link to another file, or to nothing, stays" {
+  Fs.files["out/notes"] = copy "Ann".bytes
+  target: Path = if each(true, false) { "notes" } else { "missing" }
+  file_details.make_symlink(target, "out/parts-2.svg")
+  save_mobile("new", 1)
+  expect io.list_names("out") == ["assembly.svg", "notes", "parts-1.svg", "parts-2.svg"]
 }
 
 test "a private drawing stays private" {
