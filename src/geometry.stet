@@ -62,6 +62,14 @@ pub fn Bounds.width(self) -> Int { @right - @left }
 
 pub fn Bounds.height(self) -> Int { @bottom - @top }
 
+pub fn Bounds.moved(self, by: Point) -> Bounds {
+  Bounds { left: @left + by.x, top: @top + by.y, right: @right + by.x, bottom: @bottom + by.y }
+}
+
+pub fn Bounds.contains(self, inner: Bounds) -> Bool {
+  @left <= inner.left and @top <= inner.top and inner.right <= @right and inner.bottom <= @bottom
+}
+
 pub fn bounds(points: [Point]) -> Bounds {
   var box = Bounds { left: points[0].x, top: points[0].y, right: points[0].x, bottom: points[0].y }
   for point in points {

@@ -1,0 +1,88 @@
+// The cutter's bed, and how parts are packed on sheets of its size.
+import ./geometry { Bounds, Point, mm }
+
+// The least room between a part and a sheet's edge, or another part.
+pub const spacing = 3 * mm
+
+// In millimetres, unlike other lengths.
+pub type Side = Int where 100 <= it <= 10_000
+
+pub data Bed { width: Side, height: Side }
+
+pub fn Bed.holds(self, width: Int, height: Int) -> Bool {
+  width + 2 * spacing <= @width * mm and height + 2 * spacing <= @height * mm
+}
+
+// Sheets are counted from 0. `origin` is where the part's (0, 0) is.
+pub data Place { sheet: Size, origin: Point }
+
+// Returns a place for each box. The tallest go first, each on the first sheet that has room for it.
+pub fn pack(boxes: [Bounds], bed: Bed) -> List<Place> {
+  order =
+    List.filled_by(boxes.size, at => at).sorted_by(at => (-boxes[at].height(), -boxes[at].width()))
+  places = pack_in_order(order.map(at => boxes[at]), bed)
+  turns(order).map(turn => places[turn])
+}
+
+// Returns the position in `order` of each box.
+fn turns(order: [Int]) -> List<Size> {
+  var found = List<Size?>.filled(order.size, none)
+  for turn, at in order { found[at] = turn }
+  found.map(turn => turn else panic("every box has a turn"))
+}
+
+// A sheet's spaces are the largest rectangles that a part could still cover. They may overlap.
+fn pack_in_order(boxes: [Bounds], bed: Bed) -> List<Place> {
+  require boxes.all(box => bed.holds(box.width(), box.height()))
+
+  (right, bottom) = (bed.width * mm - spacing, bed.height * mm - spacing)
+  var places = List<Place>(), sheets = List<List<Bounds>>()
+  for box in boxes {
+    sheet = sheets.find_where(spaces => spaces.any(space => has_room(space, box))) else sheets.size
+    if sheet == sheets.size {
+      sheets.push([Bounds { left: spacing, top: spacing, right, bottom }])
+    }
+
+    space = sheets[sheet].filter(each => has_room(each, box)).min_by(each => (each.top, each.left))
+      else panic("the sheet has room")
+    origin = Point { x: space.left - box.left, y: space.top - box.top }
+    sheets[sheet] = spaces_around(sheets[sheet], box.moved(origin))
+    places.push(Place { sheet, origin })
+  }
+
+  places
+}
+
+fn has_room(space: Bounds, box: Bounds) -> Bool {
+  box.width() <= space.width() and box.height() <= space.height()
+}
+
+fn are_clear(a: Bounds, b: Bounds) -> Bool {
+  a.right + spacing <= b.left
+    or b.right + spacing <= a.left
+    or a.bottom + spacing <= b.top
+    or b.bottom + spacing <= a.top
+}
+
+// Returns the spaces that are left once a part covers `taken`.
+fn spaces_around(spaces: [Bounds], taken: Bounds) -> List<Bounds> {
+  var kept = spaces.filter(space => are_clear(space, taken))
+  sides =
+    spaces.filter(space => not are_clear(space, taken)).flat_map(space => sides_of(space, taken))
+
+  // A side that's inside another adds nothing, and the larger one comes first.
+  for side in sides.sorted_by(each => -each.width() - each.height()) {
+    if not kept.any(space => space.contains(side)) { kept.push(side) }
+  }
+
+  kept
+}
+
+fn sides_of(space: Bounds, taken: Bounds) -> List<Bounds> {
+  [
+    Bounds { ..space, right: min(space.right, taken.left - spacing) },
+    Bounds { ..space, left: max(space.left, taken.right + spacing) },
+    Bounds { ..space, bottom: min(space.bottom, taken.top - spacing) },
+    Bounds { ..space, top: max(space.top, taken.bottom + spacing) },
+  ].filter(side => side.width() > 0 and side.height() > 0)
+}
