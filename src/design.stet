@@ -72,8 +72,9 @@ pub fn for_hierarchy(members: [Member], settings: Settings) -> Design {
     is_shape_for(part.shape, part.kind, settings.text_size)
   }
 
-  // Each tag hangs below its parent's.
+  // Each tag hangs below its parent's, with at most an arm between them.
   claim pieces.keeps_family(result.mobile.pieces(), members)
+  claim pieces.has_no_tiers(result.mobile.pieces())
 
   // Every part hangs level, and the weight that's reported is that of the whole mobile.
   claim physics.hangs_level(result.mobile, settings.materials)

@@ -7,6 +7,18 @@ pub data Label { name: Text, caption: Text = "" }
 // `parent` is the position of an earlier member, or none for a name at the top.
 pub data Member { label: Label, parent: Size? }
 
+// The names at the top are family 0, and the children of the member at `at` are family `at + 1`.
+pub fn Member.family(self) -> Size {
+  if @parent is some(parent) { parent + 1 } else { 0 }
+}
+
+// Returns the positions of each family's members.
+pub fn families(members: [Member]) -> List<List<Size>> {
+  var all = List.filled(members.size + 1, List<Size>())
+  for at, member in members { all[member.family()].push(at) }
+  all
+}
+
 pub table Problem | message: Str {
   not_utf8        | "the text isn't UTF-8"
   control_char    | "there's a control character, or a line break that isn't LF or CR LF"

@@ -38,14 +38,23 @@ spec fn tag_places(pieces: [Piece]) -> [Int] {
   tag_places(pieces[..pieces.size - 1]) + if last.kind is :tag(_) { [pieces.size - 1] } else { [] }
 }
 
-// Whether the piece at `carrier` is the one at `holder`, or an arm that hangs from that.
+// Whether the piece at `carrier` is the one at `holder`, or an arm in a chain that hangs from that.
 spec fn carries_for(pieces: [Piece], carrier: Int, holder: Int) -> Bool {
-  pieces.get(carrier) is some(piece)
-    and (carrier == holder or (piece.kind is :arm and piece.parent == holder))
+  0 <= holder <= carrier < pieces.size
+    and every at in holder..carrier { pieces[at + 1].kind is :arm and pieces[at + 1].parent == at }
 }
 
-// Each member's tag hangs from its parent's tag, or from the ring if it has no parent. There's at
-// most an arm between them.
+// No arm hangs from an arm.
+pub spec fn has_no_tiers(pieces: [Piece]) -> Bool {
+  every piece in pieces {
+    if piece.kind is :arm and piece.parent is some(parent) {
+      pieces.get(parent) is some(above) and above.kind is not :arm
+    }
+  }
+}
+
+// Each member's tag hangs from its parent's tag, or from the ring if it has no parent. Only arms
+// come between them.
 pub spec fn keeps_family(pieces: [Piece], members: [Member]) -> Bool {
   tags = tag_places(pieces)
   pieces.first() == Piece { kind: :ring, parent: none }
@@ -60,42 +69,46 @@ pub spec fn keeps_family(pieces: [Piece], members: [Member]) -> Bool {
 // The names at the top hang from the ring in the same way.
 pub fn for_hierarchy(members: [Member]) -> List<Piece> {
   claim labels(result.map(piece => piece.kind)) == members.map(member => member.label)
-  claim is_tree(result) and keeps_family(result, members)
+  claim is_tree(result) and keeps_family(result, members) and has_no_tiers(result)
 
-  var child_counts = List.filled(members.size, 0), top_count = 0
-  for member in members {
-    if member.parent is some(parent) { child_counts[parent] += 1 } else { top_count += 1 }
+  child_counts = hierarchy.families(members).map(children => children.size)
+  in_tiers(members, members.map(member => if child_counts[member.family()] >= 2 { 1 } else { 0 }))
+}
+
+// `tiers` has the number of arms between each member's tag and its parent's. A tag is followed by
+// the arms for its children, each of which hangs from the one before.
+pub fn in_tiers(members: [Member], tiers: [Size]) -> List<Piece> {
+  require tiers.size == members.size
+  claim labels(result.map(piece => piece.kind)) == members.map(member => member.label)
+  claim is_tree(result) and keeps_family(result, members)
+  claim if tiers.all(tier => tier <= 1) { has_no_tiers(result) }
+
+  var arm_counts = List<Size>.filled(members.size + 1, 0)
+  for at, member in members {
+    arm_counts[member.family()] = max(arm_counts[member.family()], tiers[at])
   }
 
-  var pieces: List<Piece> = [Piece { kind: :ring, parent: none }]
-  top_carrier = add_carrier(edit pieces, top_count)
-  var carriers = List<Size>()
+  // Each family has a holder, which is the ring or a tag.
+  var pieces: List<Piece> = [Piece { kind: :ring, parent: none }], holders: List<Size> = [0]
+  add_arms(edit pieces, arm_counts[0])
   for at, member in members {
-    invariant labels(pieces.map(piece => piece.kind)) == members[..at].map(each => each.label)
-    invariant keeps_family(pieces, members[..at]) and carries_for(pieces, top_carrier, 0)
-    invariant carriers.size == at and is_tree(pieces)
-    invariant every i, each in carriers { carries_for(pieces, each, tag_places(pieces)[i]) }
-    invariant every member_before in members[..at] {
-      if member_before.parent is some(p) { p < at }
-    }
-
-    carrier = if member.parent is some(parent) { carriers[parent] } else { top_carrier }
-    add(edit pieces, :tag(member.label), carrier)
-    carriers.push(add_carrier(edit pieces, child_counts[at]))
+    add(edit pieces, :tag(member.label), holders[member.family()] + tiers[at])
+    holders.push(pieces.size - 1)
+    add_arms(edit pieces, arm_counts[at + 1])
   }
 
   pieces
 }
 
-// Returns the piece that the last piece's children hang from, and adds an arm if they need one.
-fn add_carrier(edit pieces: List<Piece>, child_count: Int) -> Size {
+// Hangs a chain of arms from the last piece.
+fn add_arms(edit pieces: List<Piece>, count: Size) {
   claim labels(pieces.map(piece => piece.kind)) == labels((old pieces).map(piece => piece.kind))
   claim (old pieces).is_prefix_of(pieces) and tag_places(pieces) == tag_places(old pieces)
   claim if is_tree(old pieces) { is_tree(pieces) }
-  claim if old pieces.size > 0 { carries_for(pieces, result, old pieces.size - 1) }
+  claim pieces.size == old pieces.size + count
+  claim if old pieces.size > 0 { carries_for(pieces, pieces.size - 1, old pieces.size - 1) }
 
-  if child_count >= 2 { add(edit pieces, :arm, pieces.size - 1) }
-  pieces.size - 1
+  for _ in 0..count { add(edit pieces, :arm, pieces.size - 1) }
 }
 
 fn add(edit pieces: List<Piece>, kind: Kind, parent: Size) {
@@ -108,8 +121,10 @@ fn add(edit pieces: List<Piece>, kind: Kind, parent: Size) {
   pieces.push(Piece { kind, parent })
 }
 
-fn listed(outline: Str) -> List<Text> {
-  for_hierarchy(hierarchy.parse(outline)).map(piece => match piece.kind {
+fn listed(outline: Str) -> List<Text> { described(for_hierarchy(hierarchy.parse(outline))) }
+
+fn described(pieces: [Piece]) -> List<Text> {
+  pieces.map(piece => match piece.kind {
     :ring => "ring"
     :tag(label) => "{label.name} on {piece.parent else -1}"
     :arm => "arm on {piece.parent else -1}"
@@ -118,3 +133,6 @@ fn listed(outline: Str) -> List<Text> {
 
 expect listed("a\n b\n  c\n d") == ["ring", "a on 0", "arm on 1", "b on 2", "c on 3", "d on 2"]
 expect listed("a\nb") == ["ring", "arm on 0", "a on 1", "b on 1"]
+
+expect described(in_tiers(hierarchy.parse("a\n b\nc\nd"), [2, 0, 1, 2]))
+  == ["ring", "arm on 0", "arm on 1", "a on 2", "b on 3", "c on 1", "d on 2"]
