@@ -14,11 +14,51 @@ fn cost(branch: Branch, height_price: HeightPrice) -> (Int, Int) {
   (100 * sweep.width() + height_price * sweep.height(), sweep.radii.sum())
 }
 
+data Goal { height_price: HeightPrice, longest_span: Int? = none }
+
+// How much too long the branch's arm is.
+fn Goal.excess(self, branch: Branch) -> Int {
+  :arm(arm) = branch.shape else panic("a row hangs from an arm")
+  if @longest_span is some(longest) { max(arm.bar.span - longest, 0) } else { 0 }
+}
+
+// The lower the better.
+fn Goal.score(self, branch: Branch) -> (Int, (Int, Int)) {
+  (@excess(branch), cost(branch, @height_price))
+}
+
+// A row, and the branch that it makes.
+pub data Choice { row: List<Slot>, branch: Branch }
+
 pub fn best_branch(children: [Branch], settings: Settings, height_price: HeightPrice) -> Branch {
   claim branches.is_sound(result, children, settings) and result.shape is :arm(_)
 
-  climbs = starting_rows(children).map(row => climb(children, row, settings, height_price))
-  climbs.min_by(branch => cost(branch, height_price)) else panic("there's a starting row")
+  best_of(children, starting_rows(children), settings, Goal { height_price }).branch
+}
+
+// Returns none if no row is found whose span is at most `longest_span`. One is always found if the
+// children's `clearance`s add up to no more than that, leaving out the widest child's.
+pub fn best_within(
+  children: [Branch],
+  settings: Settings,
+  height_price: HeightPrice,
+  longest_span: Int,
+) -> Choice? {
+  goal = Goal { height_price, longest_span }
+  best = best_of(children, starting_rows(children) + [winged_row(children)], settings, goal)
+  if goal.excess(best.branch) == 0 { best } else { none }
+}
+
+// The span that it takes for a string to pass the whole of this branch.
+pub fn clearance(branch: Branch, settings: Settings) -> Int {
+  branch.sweep.width() / 2 + settings.gap
+}
+
+fn best_of(children: [Branch], starts: [List<Slot>], settings: Settings, goal: Goal) -> Choice {
+  claim branches.is_sound(result.branch, children, settings) and result.branch.shape is :arm(_)
+
+  climbs = starts.map(row => climb(children, row, settings, goal))
+  climbs.min_by(choice => goal.score(choice.branch)) else panic("there's a starting row")
 }
 
 // A level row, and one that has every other child below its neighbours.
@@ -36,11 +76,34 @@ fn starting_rows(children: [Branch]) -> List<List<Slot>> {
   [level, zigzag]
 }
 
+// The widest child is in the middle, below the rest. Those zigzag outward on each side, narrowest
+// first, so each one clears the strings beside it and adds only its own clearance to the span.
+fn winged_row(children: [Branch]) -> List<Slot> {
+  var order =
+    List.filled_by(children.size, child => child).sorted_by(child => children[child].sweep.width())
+  widest = order.pop() else panic("an arm has children")
+
+  // They go to the left and right in turn, two high and then two low.
+  var low_drop = 0
+  for at, child in order {
+    if at % 4 < 2 { low_drop = max(low_drop, layers(children[child])) }
+  }
+
+  var wings = [List<Slot>(), List<Slot>()], bottom = 0
+  for at, child in order {
+    drop = if at % 4 < 2 { 0 } else { low_drop }
+    wings[at % 2].push(Slot { child, drop })
+    bottom = max(bottom, drop + layers(children[child]))
+  }
+
+  wings[0].reversed() + [Slot { child: widest, drop: bottom }] + wings[1]
+}
+
 fn layers(branch: Branch) -> Size { branch.sweep.radii.size }
 
 // Keeps each change that helps, until none does.
-fn climb(children: [Branch], start: [Slot], settings: Settings, price: HeightPrice) -> Branch {
-  claim branches.is_sound(result, children, settings) and result.shape is :arm(_)
+fn climb(children: [Branch], start: [Slot], settings: Settings, goal: Goal) -> Choice {
+  claim branches.is_sound(result.branch, children, settings) and result.branch.shape is :arm(_)
 
   var row = copy start, best = branches.from_arm(children, start, settings)
   var tries = 0, at = 0, slots_without_gain = 0
@@ -50,7 +113,7 @@ fn climb(children: [Branch], start: [Slot], settings: Settings, price: HeightPri
       tries += 1
       changed_row = apply(row, at, change)
       branch = branches.from_arm(children, changed_row, settings)
-      if cost(branch, price) < cost(best, price) {
+      if goal.score(branch) < goal.score(best) {
         best = branch
         row = changed_row
         slots_without_gain = 0
@@ -60,7 +123,7 @@ fn climb(children: [Branch], start: [Slot], settings: Settings, price: HeightPri
     at = (at + 1) % row.size
   }
 
-  best
+  Choice { row, branch: best }
 }
 
 // A trade swaps two children and leaves the drops where they are. A move takes its drop along.

@@ -39,3 +39,24 @@ test "three children come within 5% of the best of every order and drop" {
 
   expect cost(best_branch(children, settings, 50), 50).0 * 100 <= least * 105
 }
+
+fn span_of(choice: Choice) -> Int { choice.branch.ties.map(tie => tie.hole.x).max() else 0 }
+
+test "a limit on the span staggers tags however dear height is, or else there's no row" {
+  pair = [leaf(50, 20), leaf(80, 20)]
+  expect best_within(pair, settings, 400, 140 * mm).map(span_of) == 140 * mm
+  expect best_within(pair, settings, 400, 60 * mm).map(span_of) == 60 * mm
+  expect best_within(pair, settings, 400, 60 * mm - 1) is none
+}
+
+type Extent = Int where 12 <= it <= 200
+
+test "the winged row needs only the clearances of all but the widest child" (
+  pair: [(Extent, Extent); 2],
+  rest: List<(Extent, Extent)>,
+) {
+  children = (rest + pair).map(((half_width, height)) => leaf(half_width, height))
+  clearances = children.map(child => clearance(child, settings)).sorted()
+  branch = branches.from_arm(children, winged_row(children), settings)
+  expect branch.ties.all(tie => tie.hole.x <= clearances[..children.size - 1].sum())
+}
