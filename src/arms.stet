@@ -50,6 +50,9 @@ fn Bar.half_depth(self) -> Int { (@span / 80).round_up(mm / 2).clamp(5 * mm, 20 
 // From the middle to where a round end begins. There's room for the boss over any hole.
 fn Bar.half_length(self) -> Int { @span - @middle() + boss_half_width }
 
+// From end to end.
+pub fn Bar.length(self) -> Int { 2 * (@half_length() + @half_depth()) }
+
 // The height of the centre line, which is a parabola that falls by a tenth of the bar's length.
 fn Bar.centre_line(self, x: Int) -> Int {
   claim result == boss_height + @half_depth() + fall(x - @middle(), @half_length())

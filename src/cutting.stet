@@ -14,9 +14,7 @@ pub data Sheet { width: Int, height: Int, origins: List<Point> }
 
 // Packs the parts in rows, with the tallest first. The sheet is only wider than `widest` if a part
 // needs that.
-pub fn lay_out(mobile: Mobile, widest: Int) -> Sheet {
-  pack(mobile.parts.map(part => geometry.bounds(part.shape.outline())), widest)
-}
+pub fn lay_out(mobile: Mobile, widest: Int) -> Sheet { pack(mobile.boxes(), widest) }
 
 fn pack(boxes: [Bounds], widest: Int) -> Sheet {
   limit = max(widest, (boxes.map(box => box.width()).max() else 0) + 2 * spacing)

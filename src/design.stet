@@ -2,7 +2,8 @@
 part proofs/design, proofs/turning
 
 import ./balance { Weight }
-import ./branches { Branch, Settings, Shape, Tie }
+import ./beds { Bed }
+import ./branches { Branch, Settings, Shape, Slot, Tie }
 import ./hierarchy { Member }
 import ./mobiles { Mobile }
 import ./physics
@@ -10,6 +11,7 @@ import ./pieces { Kind, Piece }
 import ./search { HeightPrice }
 import ./sweeps { Sweep }
 import ./tags
+import ./tiers
 
 // The mobile turns inside a cylinder of this width and height.
 pub data Design { mobile: Mobile, width: Int, height: Int, weight: Weight }
@@ -84,7 +86,30 @@ pub fn for_hierarchy(members: [Member], settings: Settings) -> Design {
   claim physics.turns_freely(result.mobile, settings.gap)
 
   all_pieces = pieces.for_hierarchy(members)
-  layout = most_compact(all_pieces, settings)
+  finish(all_pieces, most_compact(all_pieces, settings), settings)
+}
+
+pub data TagTooLarge { line: Int, width: Int, height: Int }
+
+// The same mobile if all its parts fit the bed, and otherwise one whose arms are short enough.
+pub fn for_bed(members: [Member], settings: Settings, bed: Bed) -> Design {
+  families = hierarchy.families(members)
+  for at, member in members {
+    tag = tags.for_label(member.label, settings.text_size, not families[at + 1].is_empty())
+    if not bed.holds(2 * tag.half_width, tag.height) {
+      fail TagTooLarge { line: member.line, width: 2 * tag.half_width, height: tag.height }
+    }
+  }
+
+  plain = for_hierarchy(members, settings)
+  if plain.mobile.boxes().all(box => bed.holds(box.width(), box.height())) { return plain }
+
+  plan = tiers.plan(members, settings, bed)
+  all_pieces = pieces.in_tiers(members, plan.tiers)
+  finish(all_pieces, lay_out(all_pieces, settings, :planned(plan.rows)), settings)
+}
+
+fn finish(all_pieces: [Piece], layout: Layout, settings: Settings) -> Design {
   mobile = assemble(all_pieces, layout.fittings)
   proof level_from(mobile, layout.fittings, all_pieces, settings, 0)
   proof has_room_to_turn(mobile, layout.fittings, all_pieces, settings)
@@ -96,29 +121,27 @@ pub fn for_hierarchy(members: [Member], settings: Settings) -> Design {
   }
 }
 
-// One arm can't tell how much height is worth giving for width, since that depends on the whole
-// mobile. So the mobile is laid out at each of these prices.
-const height_prices: List<HeightPrice> = [12, 25, 50, 100, 200]
-
 fn most_compact(all_pieces: [Piece], settings: Settings) -> Layout {
   proved require pieces.is_tree(all_pieces)
   claim is_laid_out(result.fittings, all_pieces, settings)
   claim are_shaped(result.fittings, all_pieces, settings.text_size)
   claim result.whole == result.fittings[0].branch
 
-  var best = lay_out(all_pieces, settings, none)
-  for price in height_prices {
-    layout = lay_out(all_pieces, settings, price)
+  var best = lay_out(all_pieces, settings, :level)
+  for price in search.height_prices {
+    layout = lay_out(all_pieces, settings, :searched(price))
     if layout.size() < best.size() { best = layout }
   }
 
   best
 }
 
-fn Layout.size(self) -> i128 { i128(@whole.sweep.width()) * @whole.sweep.height() }
+fn Layout.size(self) -> i128 { @whole.sweep.size() }
 
-// With no price there's no search, and each arm's children hang level, in their own order.
-fn lay_out(all_pieces: [Piece], settings: Settings, height_price: HeightPrice?) -> Layout {
+// How each arm's row is chosen. A level one has the children in their own order.
+type Rows = level | searched(HeightPrice) | planned(List<List<Slot>>)
+
+fn lay_out(all_pieces: [Piece], settings: Settings, rows: Rows) -> Layout {
   proved require pieces.is_tree(all_pieces)
   claim is_laid_out(result.fittings, all_pieces, settings)
   claim are_shaped(result.fittings, all_pieces, settings.text_size)
@@ -139,7 +162,7 @@ fn lay_out(all_pieces: [Piece], settings: Settings, height_price: HeightPrice?) 
     proof siblings_add_up(all_pieces, at)
     var children = replace(edit finished_children[at], [])
     children.reverse()
-    branch = branch_for(piece.kind, children, settings, height_price)
+    branch = branch_for(at, piece.kind, children, settings, rows)
     fitting = Fitting {
       shape: branch.shape,
       ties: branch.ties,
@@ -156,13 +179,8 @@ fn lay_out(all_pieces: [Piece], settings: Settings, height_price: HeightPrice?) 
   panic("the ring has no parent")
 }
 
-fn branch_for(
-  kind: Kind,
-  children: [Branch],
-  settings: Settings,
-  height_price: HeightPrice?,
-) -> Branch {
-  require kind is :arm or children.size <= 1
+fn branch_for(at: Size, kind: Kind, children: [Branch], settings: Settings, rows: Rows) -> Branch {
+  require (kind is :arm) == (children.size >= 2)
   claim branches.is_sound(result, children, settings)
   claim is_shape_for(result.shape, kind, settings.text_size)
 
@@ -172,8 +190,11 @@ fn branch_for(
       tag = tags.for_label(label, settings.text_size, has_lower_hole: not children.is_empty())
       branches.from_tag(tag, children.first(), settings)
     }
-    :arm if height_price is some(price) => search.best_branch(children, settings, price)
-    :arm => branches.from_arm(children, branches.level_row(children.size), settings)
+    :arm => match rows {
+      :level => branches.from_arm(children, branches.level_row(children.size), settings)
+      :searched(price) => search.best_branch(children, settings, price)
+      :planned(all) => branches.from_arm(children, all[at], settings)
+    }
   }
 }
 

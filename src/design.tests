@@ -123,8 +123,8 @@ fn expect_family_kept(members: [Member], mobile: Mobile, hung: [Hung]) {
     expect label == member.label
     expect tag.lines.map(line => line.text).join(" ") == "{label.name} {label.caption}".trim()
 
-    parent = hung[at].parent
-    holder = if mobile.parts[parent].kind is :arm { hung[parent].parent } else { parent }
+    var holder = hung[at].parent
+    while mobile.parts[holder].kind is :arm { holder = hung[holder].parent }
     expect holder == if member.parent is some(index) { tag_parts[index] } else { 0 }
     tag_parts.push(at)
   }
@@ -134,12 +134,24 @@ fn expect_family_kept(members: [Member], mobile: Mobile, hung: [Hung]) {
 
 fn expect_sound(members: [Member], settings: Settings) {
   design = for_hierarchy(members, settings)
+  expect not has_tiers(design.mobile)
+  expect_works(design, members, settings)
+}
+
+fn has_tiers(mobile: Mobile) -> Bool {
+  mobile.cords.any(
+    cord => mobile.parts[cord.upper].kind is :arm and mobile.parts[cord.lower].kind is :arm
+  )
+}
+
+fn expect_works(design: Design, members: [Member], settings: Settings) {
   hung = tie_up(design.mobile)
   expect_level(design, hung, settings.materials)
   expect_room_to_turn(design, hung, settings.gap)
   expect_family_kept(members, design.mobile, hung)
   for at, part in design.mobile.parts {
     expect part.origin.y == hung[at].depth and hung[at].length % mm == 0
+    if part.kind is :arm { expect part.holes.size >= 3 }
     for i, hole in part.holes {
       expect measure.depth_inside(hung[at].outline, hole.at) >= 250.0
       for other in part.holes[..i] {
@@ -172,10 +184,11 @@ type Gap = Int where 200 <= it <= 10_000
 
 // Each name goes below one of the few before it, or at the top.
 fn family(names: [(Name, u8)]) -> List<Member> {
-  var members: List<Member> = [Member { label: Label { name: "First" }, parent: none }]
+  var members: List<Member> = [Member { label: Label { name: "First" }, parent: none, line: 1 }]
   for (name, back) in names {
     label = Label { name: name.name, caption: name.caption }
-    members.push(Member { label, parent: Size.of(members.size - 1 - Int(back) % 8) })
+    parent = Size.of(members.size - 1 - Int(back) % 8)
+    members.push(Member { label, parent, line: members.size + 1 })
   }
 
   members
@@ -192,7 +205,7 @@ test "any family is sound, in any material" (
 }
 
 fn plain_size(members: [Member]) -> i128 {
-  lay_out(pieces.for_hierarchy(members), plywood, none).size()
+  lay_out(pieces.for_hierarchy(members), plywood, :level).size()
 }
 
 test "a mobile never needs more room than with its children level and in order" (
@@ -210,4 +223,108 @@ test "the search saves at least a quarter of the room for a club's history" {
   design = for_hierarchy(members, plywood)
   expect 4 * design.width * design.height <= 3 * plain_size(members)
   expect_sound(members, plywood)
+}
+
+const defaults = Settings { ..plywood, text_size: 12 * mm }
+
+// Each generation has this many children for each name of the one before.
+fn margarets(counts: [Int], indent: Str = "") -> Text {
+  count = counts.first() else return ""
+  "{indent}Margaret | 1950\n{margarets(counts[1..], "{indent} ")}".repeat(count)
+}
+
+fn fits(mobile: Mobile, bed: Bed) -> Bool {
+  mobile.parts.all(part => {
+    box = geometry.bounds(part.shape.outline())
+    box.width() <= (bed.width - 6) * mm and box.height() <= (bed.height - 6) * mm
+  })
+}
+
+fn sound_for_bed(outline: Str, width: beds.Side, height: beds.Side) -> Design {
+  (members, bed) = (hierarchy.parse(outline), Bed { width, height })
+  design = for_bed(members, defaults, bed)
+  expect fits(design.mobile, bed)
+  expect_works(design, members, defaults)
+  design
+}
+
+test "30 children fit 600 by 400, and turn within 900 mm across and 750 mm high" {
+  design = sound_for_bed(margarets([1, 30]), 600, 400)
+  expect design.width <= 900 * mm and design.height <= 750 * mm
+}
+
+test "five generations of three fit four sheets of 600 by 400" {
+  design = sound_for_bed(margarets([1, 3, 3, 3, 3]), 600, 400)
+  expect beds.pack(design.mobile.boxes(), Bed { width: 600, height: 400 })
+    .all(place => place.sheet < 4)
+}
+
+test "300 children fit 300 by 200" { _ = sound_for_bed(margarets([1, 300]), 300, 200) }
+
+test "the top names are spread too, and a low bed limits an arm's arch" {
+  expect has_tiers(sound_for_bed(margarets([30]), 10_000, 100).mobile)
+}
+
+test "only the family that needs it is spread" {
+  mobile = sound_for_bed(margarets([1, 30]) + margarets([1, 12]), 600, 400).mobile
+  expect mobile.parts.count(part => part.kind is :arm) == 1 + 3 + 1
+}
+
+test "a mobile that only just fits is kept, and one that doesn't is hung differently" {
+  outline = margarets([1, 3, 3])
+  plain = for_hierarchy(hierarchy.parse(outline), defaults)
+  width = (plain.mobile.boxes().map(box => box.width()).max() else 0).ceil_div(mm) + 6
+  expect sound_for_bed(outline, width, 100).mobile.parts == plain.mobile.parts
+  expect sound_for_bed(outline, width - 1, 100).mobile.parts != plain.mobile.parts
+}
+
+test "the first tag that's too large is refused, before any children that can't be hung" {
+  settings = Settings { ..defaults, gap: 100 * mm }
+  members = hierarchy.parse("a\n b\n c\n\n{"W".repeat(9)}\n{"W".repeat(20)}")
+  expect for_bed(members, settings, Bed { width: 100, height: 100 }) fails TagTooLarge {
+    line: 5,
+    width: 11_000,
+    height: 2600,
+  }
+}
+
+test "a tag's lower hole counts toward its height" {
+  settings = Settings { ..defaults, text_size: 35 * mm }
+  name = "{"W".repeat(4)} {"W".repeat(4)}"
+  bed = Bed { width: 200, height: 101 }
+  expect fits(for_bed(hierarchy.parse(name), settings, bed).mobile, bed)
+  expect for_bed(hierarchy.parse("{name}\n a"), settings, bed) fails TagTooLarge { line: 1, .. }
+}
+
+type SmallSide = Int where 100 <= it <= 500
+type SmallText = Int where 300 <= it <= 1200
+type SmallGap = Int where 200 <= it <= 3000
+
+// A long list at the top, or below the first name, makes most of these need tiers.
+test "any family that's hung for a bed is sound, and fits it" (
+  names: List<(Name, u8)>,
+  siblings: List<(Name, Bool)>,
+  materials: Materials,
+  text_size: SmallText,
+  gap: SmallGap,
+  width: SmallSide,
+  height: SmallSide,
+) {
+  set_time_limit(120s)
+  var members = family(names)
+  for (name, is_top) in siblings {
+    label = Label { name: name.name, caption: name.caption }
+    members.push(Member { label, parent: if is_top { none } else { 0 }, line: members.size + 1 })
+  }
+
+  (settings, bed) = (Settings { materials, text_size, gap }, Bed { width, height })
+  plain = for_hierarchy(members, settings).mobile
+  design = for_bed(members, settings, bed) catch _ {
+    expect not fits(plain, bed)
+    return
+  }
+
+  expect fits(design.mobile, bed)
+  if fits(plain, bed) { expect design.mobile.parts == plain.parts }
+  expect_works(design, members, settings)
 }

@@ -4,8 +4,8 @@ import unicode
 // The caption is a smaller line below the name, such as a person's dates. It may be empty.
 pub data Label { name: Text, caption: Text = "" }
 
-// `parent` is the position of an earlier member, or none for a name at the top.
-pub data Member { label: Label, parent: Size? }
+// `parent` is the position of an earlier member, or none for a name at the top. Lines count from 1.
+pub data Member { label: Label, parent: Size?, line: Int }
 
 // The names at the top are family 0, and the children of the member at `at` are family `at + 1`.
 pub fn Member.family(self) -> Size {
@@ -45,7 +45,7 @@ pub fn parse(outline: [u8]) -> List<Member> {
     label = parse_label(rest) catch problem { fail OutlineError.bad_line(number, problem) }
     depth = depth_of(indent, ancestors) else fail OutlineError.bad_line(number, :bad_indent)
     ancestors.truncate(depth)
-    members.push(Member { label, parent: ancestors.last()?.member })
+    members.push(Member { label, parent: ancestors.last()?.member, line: number })
     ancestors.push(Ancestor { indent, member: members.size - 1 })
   }
 

@@ -6,7 +6,11 @@ test "a name's parent is the nearest one above it with less indentation" {
 }
 
 test "blank lines, CR LF, a byte-order mark and no-break spaces are understood" {
-  expect parse("\u{feff}a\r\n \r\n\u{a0}b\r\n") == parse("a\n b")
+  expect parse("\u{feff}a\r\n \r\n\u{a0}b\r\n") == parse("a\n\n b")
+}
+
+test "a name's line counts the blank ones before it" {
+  expect parse("\na\n\n b\n c").map(member => member.line) == [2, 4, 5]
 }
 
 test "a bar starts a caption" {

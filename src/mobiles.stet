@@ -1,6 +1,6 @@
 // A finished mobile: its parts, and the numbered strings that join them.
 import ./branches { Shape, Tie }
-import ./geometry { Point }
+import ./geometry { Bounds, Point }
 import ./pieces { Kind, Piece }
 
 // `at` is in the coordinates of the part's shape.
@@ -57,6 +57,11 @@ pub type Mobile { pub readonly parts: List<Part>, pub readonly cords: List<Cord>
 pub spec fn Mobile.pieces(self) -> [Piece] {
   [Piece { kind: @parts[0].kind, parent: none }]
     + @cords.map(cord => Piece { kind: @parts[cord.lower].kind, parent: cord.upper })
+}
+
+// The bounds of each part, in the coordinates of its shape.
+pub fn Mobile.boxes(self) -> List<Bounds> {
+  @parts.map(part => geometry.bounds(part.shape.outline()))
 }
 
 pub fn Mobile.new(kind: Kind, shape: Shape) -> Mobile {

@@ -5,6 +5,10 @@ import ./branches { Branch, Settings, Slot }
 // What a millimetre of height costs, where a millimetre of width costs 100.
 pub type HeightPrice = Int where it > 0
 
+// One arm can't tell how much height is worth giving for width, since that depends on the whole
+// mobile. So the mobile is laid out at each of these prices.
+pub const height_prices: List<HeightPrice> = [12, 25, 50, 100, 200]
+
 // Each try takes time for every child, so this keeps a very large family from taking hours.
 const max_tries = 3000
 

@@ -22,6 +22,9 @@ pub fn Sweep.width(self) -> Int { 2 * (@radii.max() else 0) }
 
 pub fn Sweep.height(self) -> Int { @radii.size * layer_height }
 
+// What a compact mobile has least of.
+pub fn Sweep.size(self) -> i128 { i128(@width()) * @height() }
+
 // The radius at `y` below the sweep's top. Above that there's only the string.
 pub spec fn Sweep.radius_at(self, y: Int) -> Int {
   claim result >= 0

@@ -1,0 +1,149 @@
+// Plans a mobile whose arms all fit the cutter's bed. A family that's too large for one arm hangs
+// from a chain of arms, each carrying some of the children and the next arm.
+// Any plan gives a mobile that balances and turns freely, so this search can't make one unsound.
+import ./arms { Bar }
+import ./beds { Bed }
+import ./branches { Branch, Settings, Slot }
+import ./geometry { mm }
+import ./hierarchy { Member }
+import ./search { HeightPrice }
+import ./tags
+
+// `tiers` is for `pieces.in_tiers`. `rows` has a row for each of those pieces, empty but for arms.
+pub data Plan { tiers: List<Size>, rows: List<List<Slot>> }
+
+// `line` is that of the children's parent, or else of the first name at the top.
+pub data NoWayFound { line: Int, is_top: Bool }
+
+// An arm, with the members whose tags hang from it. Its row counts any arm below it first.
+data Tier { members: List<Size>, row: List<Slot> }
+
+// A family's arms, from the top down.
+data Chain { family: Size, tiers: List<Tier> }
+
+// A branch, with the chain of each family in it that has one.
+data Hung { branch: Branch, chains: List<Chain> }
+
+data Planner { members: [Member], families: List<List<Size>>, settings: Settings, longest: Int }
+
+pub fn plan(members: [Member], settings: Settings, bed: Bed) -> Plan {
+  families = hierarchy.families(members)
+  planner = Planner { members, families, settings, longest: longest_span(bed) }
+  var found = List<Hung>(), failures = List<NoWayFound>()
+  for price in search.height_prices {
+    found.push(planner.hang_family(0, price) catch failure {
+      failures.push(failure)
+      continue
+    })
+  }
+
+  // The first price gives the narrowest branches, so its failure is the most telling.
+  best = found.min_by(hung => branches.from_tag(tags.ring, hung.branch, settings).sweep.size())
+    else fail failures[0]
+  plan_from(best.chains, members.size)
+}
+
+fn plan_from(chains: [Chain], member_count: Size) -> Plan {
+  var tiers = List<Size>.filled(member_count, 0)
+  var family_rows = List.filled(member_count + 1, List<List<Slot>>())
+  for chain in chains {
+    for above, tier in chain.tiers {
+      family_rows[chain.family].push(tier.row)
+      for member in tier.members { tiers[member] = above + 1 }
+    }
+  }
+
+  Plan { tiers, rows: family_rows.flat_map(rows => [List<Slot>()] + rows) }
+}
+
+// A bar only gets longer and higher as its span grows.
+fn longest_span(bed: Bed) -> Int {
+  least_where(bed.width * mm, span => not bed.holds(Bar { span }.length(), Bar { span }.height()))
+    - 1
+}
+
+// Returns the least number from 0 that passes, given that all the later ones up to `last` do.
+fn least_where(last: Size, passes: fn(Size) -> Bool) -> Size {
+  var low = 0, high = last
+  while low < high {
+    middle = (low + high) / 2
+    if passes(middle) { high = middle } else { low = middle + 1 }
+  }
+
+  high
+}
+
+fn Planner.hang_member(self, at: Size, price: HeightPrice) -> Hung fails NoWayFound {
+  has_children = not @families[at + 1].is_empty()
+  tag = tags.for_label(@members[at].label, @settings.text_size, has_lower_hole: has_children)
+  if not has_children {
+    return Hung { branch: branches.from_tag(tag, none, @settings), chains: [] }
+  }
+
+  Hung { branch, chains } = @hang_family(at + 1, price)
+  Hung { branch: branches.from_tag(tag, branch, @settings), chains }
+}
+
+fn Planner.hang_family(self, family: Size, price: HeightPrice) -> Hung fails NoWayFound {
+  var hung = @families[family].map(at => @hang_member(at, price))
+  if hung.size == 1 { return hung.remove(0) }
+
+  children = hung.map(child => child.branch)
+  top = @on_fewest_arms(family, children, price)
+    else fail NoWayFound { line: @members[max(family - 1, 0)].line, is_top: family == 0 }
+  Hung { branch: top.branch, chains: top.chains + hung.flat_map(child => child.chains) }
+}
+
+fn Planner.on_fewest_arms(self, family: Size, children: [Branch], price: HeightPrice) -> Hung? {
+  clearances = children.map(child => search.clearance(child, @settings))
+
+  // Any two strings have at least the smaller clearance between them.
+  if (children.size - 1) * (clearances.min() else 0) <= @longest {
+    all = List.filled_by(children.size, child => child)
+    if @in_chain(family, children, [all], price) is some(on_one_arm) { return on_one_arm }
+  }
+
+  // The arms are kept as even as they can be, since the longest one sets the width.
+  fewest = groups_within(clearances, @longest).size
+  span = least_where(@longest, span => groups_within(clearances, span).size <= fewest)
+  @in_chain(family, children, groups_within(clearances, span), price)
+}
+
+// Shares the children among arms, from the bottom up and widest first. The widest child, and then
+// each arm, hangs below the rest of the next arm's row, so it needs no clearance there.
+// An arm takes one child even if that's beyond `span`, so that it has two strings.
+fn groups_within(clearances: [Int], span: Int) -> List<List<Int>> {
+  order = List.filled_by(clearances.size, child => child).sorted_by(child => -clearances[child])
+  var groups = List<List<Int>>(), group = copy order[..2], used = clearances[order[1]]
+  for child in order[2..] {
+    if used + clearances[child] > span {
+      groups.push(replace(edit group, []))
+      used = 0
+    }
+
+    group.push(child)
+    used += clearances[child]
+  }
+
+  groups + [group]
+}
+
+// `groups` has the children for each arm, from the bottom up.
+fn Planner.in_chain(
+  self,
+  family: Size,
+  children: [Branch],
+  groups: [List<Int>],
+  price: HeightPrice,
+) -> Hung? {
+  var carried = List<Branch>(), tiers = List<Tier>()
+  for group in groups {
+    in_order = group.sorted()
+    for child in in_order { carried.push(children[child]) }
+    choice = try search.best_within(carried, @settings, price, @longest)
+    tiers.push(Tier { members: in_order.map(child => @families[family][child]), row: choice.row })
+    carried = [choice.branch]
+  }
+
+  Hung { branch: carried[0], chains: [Chain { family, tiers: tiers.reversed() }] }
+}
