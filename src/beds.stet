@@ -9,6 +9,21 @@ pub type Side = Int where 100 <= it <= 10_000
 
 pub data Bed { width: Side, height: Side }
 
+pub Bed is Shown {
+  fn text(self) -> Text { "{@width}x{@height}" }
+}
+
+pub Bed is FromText {
+  misfit = "must be WIDTHxHEIGHT, as in 600x400, each in millimetres from 100 to 10000"
+
+  fn read(text: Str) -> Bed? {
+    (width, some(height)) = text.cut('x') else return none
+    Bed { width: try side_in(width), height: try side_in(height) }
+  }
+}
+
+fn side_in(text: Str) -> Side? { Side.of(try text.parse_digits(10)) }
+
 pub fn Bed.holds(self, width: Int, height: Int) -> Bool {
   width + 2 * spacing <= @width * mm and height + 2 * spacing <= @height * mm
 }

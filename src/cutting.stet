@@ -1,22 +1,27 @@
-// Lays out the parts on a sheet, and draws them for a laser cutter or for use as templates.
+// Lays out the parts on sheets, and draws them for a laser cutter or for use as templates.
 import markup
+import ./beds { Bed, Place, spacing }
 import ./geometry { Bounds, Point, mm }
 import ./mobiles { Mobile }
 import ./svg
 
-const spacing = 3 * mm
-
 // Later runs know a parts drawing by this, so changing it would leave old sheets in their folders.
 const title = "Parts of a mobile: cut red, engrave black"
 
-// `origins` has the place of each part's (0, 0).
-pub data Sheet { width: Int, height: Int, origins: List<Point> }
+// The sheets are all the same size, and each part has a place on one.
+pub data Sheets { width: Int, height: Int, places: List<Place> }
 
-// Packs the parts in rows, with the tallest first. The sheet is only wider than `widest` if a part
-// needs that.
-pub fn lay_out(mobile: Mobile, widest: Int) -> Sheet { pack(mobile.boxes(), widest) }
+pub fn Sheets.count(self) -> Size { @places.map(place => place.sheet + 1).max() else 0 }
 
-fn pack(boxes: [Bounds], widest: Int) -> Sheet {
+pub fn lay_out_on_bed(mobile: Mobile, bed: Bed) -> Sheets {
+  Sheets { width: bed.width * mm, height: bed.height * mm, places: beds.pack(mobile.boxes(), bed) }
+}
+
+// Packs the parts in rows on one sheet, with the tallest first. It's only wider than `widest` if a
+// part needs that.
+pub fn lay_out(mobile: Mobile, widest: Int) -> Sheets { pack(mobile.boxes(), widest) }
+
+fn pack(boxes: [Bounds], widest: Int) -> Sheets {
   limit = max(widest, (boxes.map(box => box.width()).max() else 0) + 2 * spacing)
   var origins = List.filled(boxes.size, Point { x: 0, y: 0 })
   var x = spacing, y = spacing, right = 0, bottom = 0
@@ -33,15 +38,18 @@ fn pack(boxes: [Bounds], widest: Int) -> Sheet {
     bottom = max(bottom, y + box.height() + spacing)
   }
 
-  Sheet { width: right.round_up(mm), height: bottom.round_up(mm), origins }
+  places = origins.map(origin => Place { sheet: 0, origin })
+  Sheets { width: right.round_up(mm), height: bottom.round_up(mm), places }
 }
 
 // Red lines are to be cut, and black lettering is to be engraved.
-pub fn draw(mobile: Mobile, sheet: Sheet) -> Text {
+pub fn draw(mobile: Mobile, sheets: Sheets, sheet: Size) -> Text {
   var groups = List<Html>()
   for at, part in mobile.parts {
+    place = sheets.places[at]
+    if place.sheet != sheet { continue }
     groups.push("""
-      <g class="{part.kind.word()}" transform="{svg.translate(sheet.origins[at])}">
+      <g class="{part.kind.word()}" transform="{svg.translate(place.origin)}">
       <g fill="#000">
       {svg.engraving(part)}</g>
       <g fill="none" stroke="#f00" stroke-width="0.1">
@@ -51,7 +59,7 @@ pub fn draw(mobile: Mobile, sheet: Sheet) -> Text {
       """)
   }
 
-  svg.document(title, sheet.width, sheet.height, groups)
+  svg.document(title, sheets.width, sheets.height, groups)
 }
 
 // A drawing's title is its first. An editor that saves it again may give that element attributes.
@@ -73,10 +81,10 @@ test "parts are on the sheet and apart from each other" (sizes: List<(u16, u16)>
   sheet = pack(boxes, widest * mm)
   if boxes.all(box => box.width() + 6 * mm <= widest * mm) { expect sheet.width <= widest * mm }
   for i, box in boxes {
-    (x, y) = (sheet.origins[i].x + box.left, sheet.origins[i].y + box.top)
+    (x, y) = (sheet.places[i].origin.x + box.left, sheet.places[i].origin.y + box.top)
     expect 0 < x and x + box.width() < sheet.width and 0 < y and y + box.height() < sheet.height
     for j, other in boxes[..i] {
-      (u, v) = (sheet.origins[j].x + other.left, sheet.origins[j].y + other.top)
+      (u, v) = (sheet.places[j].origin.x + other.left, sheet.places[j].origin.y + other.top)
       expect x + box.width() < u
         or u + other.width() < x
         or y + box.height() < v

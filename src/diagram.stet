@@ -1,6 +1,7 @@
 // Draws the assembly diagram: the mobile with all its arms in one plane, and a list of its strings.
 import markup
 import ./balance { Weight }
+import ./beds { Place }
 import ./design { Design }
 import ./geometry { Point, mm }
 import ./lettering
@@ -34,14 +35,15 @@ fn grams(weight: Weight) -> Text {
   "{tenths / 10}.{tenths % 10}"
 }
 
-pub fn draw(plan: Design) -> Text {
+// With `places`, the list says which sheet each part is on.
+pub fn draw(plan: Design, places: [Place]? = none) -> Text {
   mobile = plan.mobile
   box = geometry.bounds(mobile.parts.flat_map(part => {
     part.shape.outline().map(point => point.plus(part.origin))
   }))
 
   notes = [summary(plan)] + instructions.map(line => "{line}")
-  rows = mobile.cords.map(cord => describe(mobile, cord))
+  rows = mobile.cords.map(cord => describe(mobile, cord, places))
   column_width = list_indent + widest(rows) + 8 * mm
   inner_width = max(max(box.width(), least_width), max(widest(notes), column_width))
   width = (inner_width + 2 * margin).round_up(mm)
@@ -134,8 +136,13 @@ fn list_entry(cord: Cord, description: Str, corner: Point) -> Html {
   "<g class=\"listed\">\n{number}{length}{ends}</g>\n"
 }
 
-fn describe(mobile: Mobile, cord: Cord) -> Text {
-  "{part_name(mobile.parts[cord.upper])} → {part_name(mobile.parts[cord.lower])}"
+fn describe(mobile: Mobile, cord: Cord, places: [Place]?) -> Text {
+  [cord.upper, cord.lower]
+    .map(at => {
+      name = part_name(mobile.parts[at])
+      if places is some(all) { "{name} (sheet {all[at].sheet + 1})" } else { name }
+    })
+    .join(" → ")
 }
 
 // An arm goes by the number of its pivot hole.

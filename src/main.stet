@@ -3,13 +3,15 @@ import cli
 import io
 import system
 import ./balance { Materials }
+import ./beds { Bed }
 import ./branches { Settings }
 import ./cutting
-import ./design
+import ./design { Design }
 import ./diagram
 import ./geometry { mm }
 import ./hierarchy
 import ./saving { Drawing, OverwritesOutline }
+import ./tiers
 
 // Turns a hierarchy of names into a balanced hanging mobile, and saves its drawings.
 data Options {
@@ -19,8 +21,11 @@ data Options {
   string_weight: balance.MilligramsPerMetre = 200,  // in milligrams per metre
   text_size: TextSize = 12,  // the size of the names' lettering
   gap: Gap = 10,  // the least room between branches as they turn
-  sheet_width: SheetWidth = 600,  // how wide the parts may be laid out
-}
+  sheet_width: SheetWidth?,  // how wide the parts may be laid out (600 by default)
+  bed: Bed?,  // the cutter's bed in millimetres, such as 600x400
+} where bed is none or sheet_width is none, "--bed can't be used with --sheet-width"
+
+const default_sheet_width = 600
 
 type TextSize = Int where 3 <= it <= 50
 type Gap = Int where 2 <= it <= 100
@@ -33,7 +38,8 @@ Options is cli.Cli {
   string_weight as "--string-weight MG",
   text_size as "--text-size MM",
   gap as "--gap MM",
-  sheet_width as "--sheet-width MM"
+  sheet_width as "--sheet-width MM",
+  bed as "--bed WIDTHxHEIGHT"
 }
 
 fn Options.settings(self) -> Settings {
@@ -52,21 +58,53 @@ fn read_outline(path: Path?) -> (List<u8>, io.Stat?) {
 }
 
 fn run(options: Options) {
+  folder = options.out.path()
   (outline, source) = read_outline(options.outline.path())
   members = hierarchy.parse(outline)
 
-  plan = design.for_hierarchy(members, options.settings())
-  sheet = cutting.lay_out(plan.mobile, options.sheet_width * mm)
-  parts = Drawing { name: "parts.svg", text: cutting.draw(plan.mobile, sheet) }
-  saving.save(options.out.path(), [parts], diagram.draw(plan), source)
+  if options.bed is some(bed) {
+    save_for_bed(design.for_bed(members, options.settings(), bed), bed, folder, source)
+  } else {
+    width = options.sheet_width else default_sheet_width
+    save_on_one_sheet(design.for_hierarchy(members, options.settings()), width, folder, source)
+  }
+}
+
+fn save_on_one_sheet(plan: Design, width: SheetWidth, folder: Path, source: io.Stat?) {
+  sheet = cutting.lay_out(plan.mobile, width * mm)
+  parts = Drawing { name: "parts.svg", text: cutting.draw(plan.mobile, sheet, 0) }
+  saving.save(folder, [parts], diagram.draw(plan), source)
 
   Console.print(diagram.summary(plan))
   Console.print(
     "Saved assembly.svg, and parts.svg at {sheet.width / mm} by {sheet.height / mm} mm."
   )
-  if sheet.width > options.sheet_width * mm {
-    io.print_error("mobile: warning: a part is too long for a sheet {options.sheet_width} mm wide")
+  if sheet.width > width * mm {
+    io.print_error("mobile: warning: a part is too long for a sheet {width} mm wide")
   }
+}
+
+fn save_for_bed(plan: Design, bed: Bed, folder: Path, source: io.Stat?) {
+  sheets = cutting.lay_out_on_bed(plan.mobile, bed)
+  drawings = List.filled_by(sheets.count(), at => {
+    Drawing { name: "parts-{at + 1}.svg", text: cutting.draw(plan.mobile, sheets, at) }
+  })
+
+  saving.save(folder, drawings, diagram.draw(plan, sheets.places), source)
+
+  count = drawings.size.with_noun("sheet", "sheets")
+  Console.print(diagram.summary(plan))
+  Console.print("Saved assembly.svg, and {count} of {bed.width} by {bed.height} mm.")
+}
+
+fn too_large(tag: design.TagTooLarge) -> Text {
+  size = "{tag.width / mm} by {tag.height / mm} mm"
+  "this name's tag is {size}, which doesn't fit the bed with {beds.spacing / mm} mm around it"
+}
+
+fn no_way(family: tiers.NoWayFound) -> Text {
+  names = if family.is_top { "the top names" } else { "this name's children" }
+  "no way was found to hang {names} from arms that fit the bed. Try a smaller --text-size or --gap"
 }
 
 fn report(exit_code: u8, message: Str) -> u8 {
@@ -80,6 +118,8 @@ fn main() -> u8 {
       hierarchy.OutlineError(:empty) => report(1, "the outline has no names")
       hierarchy.OutlineError(:bad_line(number, problem)) =>
         report(1, "line {number}: {problem.message}")
+      design.TagTooLarge(tag) => report(1, "line {tag.line}: {too_large(tag)}")
+      tiers.NoWayFound(family) => report(1, "line {family.line}: {no_way(family)}")
       OverwritesOutline(:surely) => report(2, "a drawing would be saved over the outline")
       OverwritesOutline(:perhaps(name)) =>
         report(2, "{name} isn't a drawing, and may be the outline, so it wasn't replaced")
