@@ -270,6 +270,13 @@ test "only the family that needs it is spread" {
   expect mobile.parts.count(part => part.kind is :arm) == 1 + 3 + 1
 }
 
+test "branches that are too wide for their arm are hung more narrowly, and others aren't" {
+  outline = margarets([1, 3, 3, 3, 3])
+  mobile = sound_for_bed("Jo\n a\n b\n c\n{outline}", 300, 200).mobile
+  jo = mobile.parts.find_where(part => part.kind is :tag(_)) else panic("there's a tag")
+  expect mobile.parts[jo + 1].kind is :arm and mobile.parts[jo + 1].holes.size == 4
+}
+
 test "a mobile that only just fits is kept, and one that doesn't is hung differently" {
   outline = margarets([1, 3, 3])
   plain = for_hierarchy(hierarchy.parse(outline), defaults)

@@ -13,7 +13,7 @@ pub const height_prices: List<HeightPrice> = [12, 25, 50, 100, 200]
 const max_tries = 3000
 
 // Ties go to the slimmer branch, which leaves more room for its neighbours.
-fn cost(branch: Branch, height_price: HeightPrice) -> (Int, Int) {
+pub fn cost(branch: Branch, height_price: HeightPrice) -> (Int, Int) {
   sweep = branch.sweep
   (100 * sweep.width() + height_price * sweep.height(), sweep.radii.sum())
 }

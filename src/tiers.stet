@@ -24,22 +24,31 @@ data Chain { family: Size, tiers: List<Tier> }
 // A branch, with the chain of each family in it that has one.
 data Hung { branch: Branch, chains: List<Chain> }
 
+type Style =
+  | plain        // Each family has the fewest arms that fit.
+  | making_room  // The same, but a branch that's too wide for its arm is hung again, narrowly.
+  | narrow       // Each family has as many arms as cost least.
+
+data Aim { price: HeightPrice, style: Style = :plain }
+
+// Narrow branches are long, so a higher price is tried first.
+const narrowing_prices: List<HeightPrice> = [25, 6, 1]
+
 data Planner { members: [Member], families: List<List<Size>>, settings: Settings, longest: Int }
 
 pub fn plan(members: [Member], settings: Settings, bed: Bed) -> Plan {
   families = hierarchy.families(members)
   planner = Planner { members, families, settings, longest: longest_span(bed) }
-  var found = List<Hung>(), failures = List<NoWayFound>()
-  for price in search.height_prices {
-    found.push(planner.hang_family(0, price) catch failure {
-      failures.push(failure)
-      continue
-    })
+  var found = search.height_prices.filter_map(price => {
+    planner.hang_family(0, Aim { price }) catch _ { return none }
+  })
+
+  if found.is_empty() {
+    found.push(planner.hang_family(0, Aim { price: search.height_prices[0], style: :making_room }))
   }
 
-  // The first price gives the narrowest branches, so its failure is the most telling.
   best = found.min_by(hung => branches.from_tag(tags.ring, hung.branch, settings).sweep.size())
-    else fail failures[0]
+    else panic("one was found")
   plan_from(best.chains, members.size)
 }
 
@@ -73,25 +82,65 @@ fn least_where(last: Size, passes: fn(Size) -> Bool) -> Size {
   high
 }
 
-fn Planner.hang_member(self, at: Size, price: HeightPrice) -> Hung fails NoWayFound {
+fn Planner.hang_member(self, at: Size, aim: Aim) -> Hung fails NoWayFound {
   has_children = not @families[at + 1].is_empty()
   tag = tags.for_label(@members[at].label, @settings.text_size, has_lower_hole: has_children)
   if not has_children {
     return Hung { branch: branches.from_tag(tag, none, @settings), chains: [] }
   }
 
-  Hung { branch, chains } = @hang_family(at + 1, price)
+  Hung { branch, chains } = @hang_family(at + 1, aim)
   Hung { branch: branches.from_tag(tag, branch, @settings), chains }
 }
 
-fn Planner.hang_family(self, family: Size, price: HeightPrice) -> Hung fails NoWayFound {
-  var hung = @families[family].map(at => @hang_member(at, price))
+fn Planner.hang_family(self, family: Size, aim: Aim) -> Hung fails NoWayFound {
+  var hung = @families[family].map(at => @hang_member(at, aim))
   if hung.size == 1 { return hung.remove(0) }
+  if aim.style is :making_room { @make_room(family, edit hung) }
 
   children = hung.map(child => child.branch)
-  top = @on_fewest_arms(family, children, price)
-    else fail NoWayFound { line: @members[max(family - 1, 0)].line, is_top: family == 0 }
+  chain = if aim.style is :narrow {
+    @on_best_arms(family, children, aim.price)
+  } else {
+    @on_fewest_arms(family, children, aim.price)
+  }
+
+  top = chain else fail NoWayFound { line: @members[max(family - 1, 0)].line, is_top: family == 0 }
   Hung { branch: top.branch, chains: top.chains + hung.flat_map(child => child.chains) }
+}
+
+// A string has to pass every child but the lowest, so only one may be too wide for that.
+fn Planner.make_room(self, family: Size, edit hung: [Hung]) {
+  for price in narrowing_prices {
+    narrowest_first =
+      List.filled_by(hung.size, child => child).sorted_by(child => hung[child].branch.sweep.width())
+    for child in narrowest_first {
+      if hung.count(each => @is_too_wide(each)) <= 1 { return }
+      if not @is_too_wide(hung[child]) { continue }
+      hung[child] = @hang_member(@families[family][child], Aim { price, style: :narrow }) catch _ {
+        continue
+      }
+    }
+  }
+}
+
+fn Planner.is_too_wide(self, hung: Hung) -> Bool {
+  search.clearance(hung.branch, @settings) > @longest
+}
+
+// Tries one child on each arm, and then spans that hold two of the wider ones, four, and so on.
+fn Planner.on_best_arms(self, family: Size, children: [Branch], price: HeightPrice) -> Hung? {
+  clearances = children.map(child => search.clearance(child, @settings))
+  var groupings: List<List<List<Int>>> = [groups_within(clearances, 0)]
+  var span = clearances.sorted()[children.size - 2]
+  while span < @longest {
+    span = min(2 * span, @longest)
+    groupings.push_unique(groups_within(clearances, span))
+  }
+
+  groupings
+    .filter_map(groups => @in_chain(family, children, groups, price))
+    .min_by(hung => search.cost(hung.branch, price))
 }
 
 fn Planner.on_fewest_arms(self, family: Size, children: [Branch], price: HeightPrice) -> Hung? {
