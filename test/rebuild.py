@@ -1,9 +1,11 @@
 #!/usr/bin/env python3
-"""Builds mobiles from the program's two SVG files alone, and checks them as a maker would."""
+"""Builds mobiles from the program's SVG files alone, and checks them as a maker would."""
 import collections
 import math
+import os
 import random
 import re
+import sys
 import unicodedata
 
 from drawings import SVG, Page, Part, position, run
@@ -22,6 +24,24 @@ def check_apart_on_page(page, parts):
         assert 0 < left and right < page.width and 0 < top and bottom < page.height
         for other in boxes[i + 1 :]:
             assert right < other[0] or bottom < other[1] or other[3] < top, "parts don't overlap"
+
+
+def check_on_bed(page, bed):
+    assert f"{page.width:g}x{page.height:g}" == bed, "a sheet is the bed's size"
+    boxes, room = [part.bounds() for part in page.parts()], 3 - 1e-6
+    assert boxes, "no sheet is empty"
+    for i, (left, top, right, bottom) in enumerate(boxes):
+        assert min(left, top, page.width - right, page.height - bottom) > room
+        for other in boxes[:i]:
+            assert max(other[0] - right, left - other[2], other[1] - bottom, top - other[3]) > room
+
+
+def read_sheets(bed):
+    """Every run saves in the same folder, so this also finds a sheet that's left from another."""
+    names = set(os.listdir("out")) - {"assembly.svg"}
+    expected = [f"parts-{i + 1}.svg" for i in range(len(names))] if bed else ["parts.svg"]
+    assert names == set(expected)
+    return [Page(f"out/{name}") for name in expected]
 
 
 def check_for_cutting(part, text_size):
@@ -69,16 +89,29 @@ def as_shown(text):
     return re.sub("[\u2068\u2069]", "", text)
 
 
+def order(part):
+    """The number of the string that the part hangs by, or 0 for the ring."""
+    return 0 if part.kind == "ring" else min(part.holes)
+
+
 class Mobile:
     def __init__(self, options):
         self.sheet_weight = options["sheet-weight"] * 1e-6  # grams per square millimetre
         self.string_weight = options["string-weight"] * 1e-6  # grams per millimetre
         self.gap = options["gap"]
 
-        self.sheet, diagram = Page("out/parts.svg"), Page("out/assembly.svg")
-        cut, self.parts = self.sheet.parts(), diagram.parts()
+        self.bed = options.get("bed")
+        self.sheets, diagram = read_sheets(self.bed), Page("out/assembly.svg")
+        cut, self.parts, self.sheet_of = [], diagram.parts(), {}
+        for number, sheet in enumerate(self.sheets, 1):
+            cut += sheet.parts()
+            self.sheet_of |= {order(part): number for part in sheet.parts()}
+            check_apart_on_page(sheet, sheet.parts())
+            if self.bed:
+                check_on_bed(sheet, self.bed)
+        if self.bed:
+            cut.sort(key=order)
         assert [p.shape() for p in cut] == [p.shape() for p in self.parts], "the drawings match"
-        check_apart_on_page(self.sheet, cut)
         check_apart_on_page(diagram, self.parts)
         check_numbers_show(diagram)
         for part in cut:
@@ -124,6 +157,7 @@ class Mobile:
             assert x == tips[0][0] and tips[0][1] < y < tips[1][1], "its number is on it"
             names = [
                 {"ring": "ring", "arm": f"arm {min(part.holes)}", "tag": part.name}[part.kind]
+                + (f" (sheet {self.sheet_of[order(part)]})" if self.bed else "")
                 for part in self.ends[number]
             ]
             assert self.descriptions[number] == " → ".join(names)
@@ -146,6 +180,8 @@ class Mobile:
             if number == string:
                 continue
             (child,) = [end for end in self.ends[number] if end is not part]
+            assert number > (string or 0), "a string is numbered after the one above it"
+            assert self.bed or not part.kind == child.kind == "arm", "tiers are only for a bed"
             start, length = top + y, self.lengths[number]
             knot = (left + x, start + length)
             below, solids = self.hang(child, number, knot, part.name or parent_name)
@@ -155,6 +191,7 @@ class Mobile:
             torque += (below + length * self.string_weight) * (x - pivot_x)
             righting += (below + length * self.string_weight) * (y - pivot_y)
             row.append((x - pivot_x, solids + [(start, start + length, 0)]))
+        assert part.kind != "arm" or len(row) >= 2, "an arm carries at least two strings"
         assert abs(torque / weight) < 0.0051, f"the part on string {string} hangs level"
         least = 8 if part.kind == "arm" else 3  # The smallest tag is only 15 mm high.
         assert righting / weight > least, "its weight acts below its top hole, so it swings back"
@@ -172,7 +209,7 @@ class Mobile:
 
 def check_report(process, mobile, options):
     numbers = [float(n.replace(",", "")) for n in re.findall(r"\d[\d,]*\.?\d*", process.stdout)]
-    tags, arms, strings, grams, width, height, sheet_width, sheet_height = numbers
+    tags, arms, strings, grams, width, height, *count, sheet_width, sheet_height = numbers
     kinds = collections.Counter(part.kind for part in mobile.parts)
     assert (tags, arms, strings) == (kinds["tag"], kinds["arm"], len(mobile.lengths))
     assert abs(grams - mobile.weight) < 0.051 + 1e-6 * grams
@@ -181,7 +218,12 @@ def check_report(process, mobile, options):
     assert width == math.ceil(mobile.width - 1e-6)
     assert -1e-6 < height - mobile.height - options["gap"] < 5
 
-    assert (sheet_width, sheet_height) == (mobile.sheet.width, mobile.sheet.height)
+    assert (sheet_width, sheet_height) == (mobile.sheets[0].width, mobile.sheets[0].height)
+    assert count == ([len(mobile.sheets)] if mobile.bed else [])
+    if mobile.bed:
+        assert process.stderr == ""
+        return
+
     longest = max(right - left for left, _, right, _ in (part.bounds() for part in mobile.parts))
     is_too_long = longest + 6 > options["sheet-width"] + 1e-6
     assert (sheet_width > options["sheet-width"]) == ("warning" in process.stderr) == is_too_long
@@ -214,6 +256,7 @@ def random_parents(size):
     return [None] + [rng.randrange(i // 5, i // 2 + 1) for i in range(1, size)]
 
 
+sys.setrecursionlimit(10_000)
 rng = random.Random(1)
 check([None])
 check([None] * 150)
@@ -229,3 +272,16 @@ check(random_parents(200), SMALL_AND_CLOSE)
 # A short branch beside a long one puts the pivot low on the arch, near one end.
 for given in [{"sheet-weight": 600}, SMALL_AND_CLOSE, LARGE_AND_WIDE]:
     check([None] * 12 + list(range(11, 150)), given)
+
+# With a bed, most of these need tiers. The one without has to clear away their sheets.
+for bed in ["600x400", "300x200", "10000x100"]:
+    given = HEAVY_STRING | {"bed": bed}
+    check([None], given)
+    check([None] + [0] * 30, given)
+    check([None] * 4 + [i // 12 for i in range(48)], given)
+    check(random_parents(89), given)
+check([None] + [i // 3 for i in range(120)], {"sheet-weight": 1800, "bed": "600x400"})
+check(random_parents(60), LARGE_AND_WIDE | {"bed": "2000x1000"})
+check([None] * 40, {"sheet-weight": 160, "text-size": 3, "gap": 2, "bed": "100x100"})
+check([None] * 1000, {"sheet-weight": 1800, "bed": "200x100"})
+check([None])

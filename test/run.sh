@@ -32,3 +32,18 @@ done
 
 "$PROGRAM" - -w 1800 -o out < family
 grep -q '>Ann<' out/parts.svg
+
+# Sheets aren't all open at once, and a link out of the folder might hide another mobile's sheet.
+seq 1000 1699 > many
+(ulimit -n 64; "$PROGRAM" many -w 1800 -o out --bed 100x100)
+test -f out/parts-201.svg
+mv out/parts-201.svg elsewhere.svg
+ln -s ../elsewhere.svg out/parts-201.svg
+status=0
+"$PROGRAM" family -w 1800 -o out 2> error || status=$?
+test "$status" = 2
+grep -q parts-201.svg error
+test -f out/parts-200.svg
+rm out/parts-201.svg
+(ulimit -n 64; "$PROGRAM" family -w 1800 -o out)
+test "$(ls -A out | wc -l)" -eq 2
