@@ -14,6 +14,9 @@ pub data Sheets { width: Int, height: Int, places: List<Place> }
 pub fn Sheets.count(self) -> Size { @places.map(place => place.sheet + 1).max() else 0 }
 
 pub fn lay_out_on_bed(mobile: Mobile, bed: Bed) -> Sheets {
+  claim result.width == bed.width * mm and result.height == bed.height * mm
+  claim beds.is_packed(mobile.boxes(), result.places, bed)
+
   Sheets { width: bed.width * mm, height: bed.height * mm, places: beds.pack(mobile.boxes(), bed) }
 }
 

@@ -93,6 +93,22 @@ pub data TagTooLarge { line: Int, width: Int, height: Int }
 
 // The same mobile if all its parts fit the bed, and otherwise one whose arms are short enough.
 pub fn for_bed(members: [Member], settings: Settings, bed: Bed) -> Design {
+  // All that's claimed above holds here too, except that arms may hang from arms.
+  claim if succeeds {
+    pieces.labels(result.mobile.parts.map(part => part.kind)) == members.map(member => member.label)
+      and every part in result.mobile.parts {
+        is_shape_for(part.shape, part.kind, settings.text_size)
+      }
+  }
+
+  claim if succeeds { pieces.keeps_family(result.mobile.pieces(), members) }
+  claim if succeeds {
+    physics.hangs_level(result.mobile, settings.materials)
+      and result.weight == physics.weight_from(result.mobile, 0, settings.materials)
+  }
+
+  claim if succeeds { physics.turns_freely(result.mobile, settings.gap) }
+
   families = hierarchy.families(members)
   for at, member in members {
     tag = tags.for_label(member.label, settings.text_size, not families[at + 1].is_empty())
@@ -110,6 +126,19 @@ pub fn for_bed(members: [Member], settings: Settings, bed: Bed) -> Design {
 }
 
 fn finish(all_pieces: [Piece], layout: Layout, settings: Settings) -> Design {
+  proved require pieces.is_tree(all_pieces) and is_laid_out(layout.fittings, all_pieces, settings)
+  proved require layout.whole == layout.fittings[0].branch
+  proved require are_shaped(layout.fittings, all_pieces, settings.text_size)
+  claim result.mobile.parts.map(part => part.kind) == all_pieces.map(piece => piece.kind)
+  claim result.mobile.pieces() == all_pieces
+  claim every part in result.mobile.parts {
+    is_shape_for(part.shape, part.kind, settings.text_size)
+  }
+
+  claim physics.hangs_level(result.mobile, settings.materials)
+  claim result.weight == physics.weight_from(result.mobile, 0, settings.materials)
+  claim physics.turns_freely(result.mobile, settings.gap)
+
   mobile = assemble(all_pieces, layout.fittings)
   proof level_from(mobile, layout.fittings, all_pieces, settings, 0)
   proof has_room_to_turn(mobile, layout.fittings, all_pieces, settings)

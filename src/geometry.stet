@@ -70,7 +70,15 @@ pub fn Bounds.contains(self, inner: Bounds) -> Bool {
   @left <= inner.left and @top <= inner.top and inner.right <= @right and inner.bottom <= @bottom
 }
 
+pub spec fn encloses(box: Bounds, points: [Point]) -> Bool {
+  every point in points {
+    box.left <= point.x <= box.right and box.top <= point.y <= box.bottom
+  }
+}
+
 pub fn bounds(points: [Point]) -> Bounds {
+  claim encloses(result, points)
+
   var box = Bounds { left: points[0].x, top: points[0].y, right: points[0].x, bottom: points[0].y }
   for point in points {
     box.left = min(box.left, point.x)

@@ -61,6 +61,9 @@ pub spec fn Mobile.pieces(self) -> [Piece] {
 
 // The bounds of each part, in the coordinates of its shape.
 pub fn Mobile.boxes(self) -> List<Bounds> {
+  claim result.size == @parts.size
+  claim every at, part in @parts { geometry.encloses(result[at], part.shape.outline()) }
+
   @parts.map(part => geometry.bounds(part.shape.outline()))
 }
 

@@ -85,6 +85,12 @@ pub fn in_tiers(members: [Member], tiers: [Size]) -> List<Piece> {
 
   var arm_counts = List<Size>.filled(members.size + 1, 0)
   for at, member in members {
+    invariant every i in 0..at {
+      members[i].family() < arm_counts.size and tiers[i] <= arm_counts[members[i].family()]
+    }
+
+    invariant if tiers.all(tier => tier <= 1) { arm_counts.all(count => count <= 1) }
+
     arm_counts[member.family()] = max(arm_counts[member.family()], tiers[at])
   }
 
@@ -92,6 +98,17 @@ pub fn in_tiers(members: [Member], tiers: [Size]) -> List<Piece> {
   var pieces: List<Piece> = [Piece { kind: :ring, parent: none }], holders: List<Size> = [0]
   add_arms(edit pieces, arm_counts[0])
   for at, member in members {
+    invariant labels(pieces.map(piece => piece.kind)) == members[..at].map(each => each.label)
+    invariant keeps_family(pieces, members[..at]) and is_tree(pieces)
+    invariant holders.size == at + 1 and holders[0] == 0
+    invariant every i, tag in tag_places(pieces) { holders[i + 1] == tag }
+    invariant every i, holder in holders { carries_for(pieces, holder + arm_counts[i], holder) }
+    invariant every member_before in members[..at] {
+      if member_before.parent is some(p) { p < at }
+    }
+
+    invariant if tiers.all(tier => tier <= 1) { has_no_tiers(pieces) }
+
     add(edit pieces, :tag(member.label), holders[member.family()] + tiers[at])
     holders.push(pieces.size - 1)
     add_arms(edit pieces, arm_counts[at + 1])
