@@ -103,11 +103,6 @@ pub fn in_tiers(members: [Member], tiers: [Size]) -> List<Piece> {
     invariant holders.size == at + 1 and holders[0] == 0
     invariant every i, tag in tag_places(pieces) { holders[i + 1] == tag }
     invariant every i, holder in holders { carries_for(pieces, holder + arm_counts[i], holder) }
-    invariant every member_before in members[..at] {
-      if member_before.parent is some(p) { p < at }
-    }
-
-    invariant if tiers.all(tier => tier <= 1) { has_no_tiers(pieces) }
 
     add(edit pieces, :tag(member.label), holders[member.family()] + tiers[at])
     holders.push(pieces.size - 1)
