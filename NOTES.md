@@ -5,6 +5,8 @@
   that's a link out of the folder, stops the run with 2. It might be another mobile's sheet.
 - **What if the outline is itself a leftover sheet?** It can't be removed, and it can't stay beside
   the new diagram, so the run stops with 2. An outline that only quotes the title just stays.
+- **Should a mobile that's too tall for a room be refused?** Tiers trade width for height, so 300
+  children on a 300x200 bed hang nearly 8 m. The ticket gives no limit, so the height is just printed.
 
 ## Rules that must always hold
 1. Every arm hangs level: its pivot is over the centre of weight of the arm and all that's below it.

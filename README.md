@@ -30,13 +30,33 @@ Give it that outline (or `-` for standard input), and your sheet's weight in gra
 | `--text-size MM` | 12 | the size of the names, which sets the size of the tags |
 | `--gap MM` | 10 | the least room between branches as they turn |
 | `--sheet-width MM` | 600 | how wide parts.svg is laid out. A longer arm widens it, with a warning |
+| `--bed WIDTHxHEIGHT` | | the cutter's bed, each side from 100 to 10000 mm. Not with `--sheet-width` |
 
-It exits with 1 for a mistake in the outline, and with 2 for a bad option or a file that it can't
-read or save. A thousand names take a second or two.
+It exits with 1 for a mistake in the outline or a mobile that won't fit the bed, and with 2 for a bad
+option or a file that it can't read or save. A thousand names take a second or two. With `--bed` they
+take up to about four, or ten with the largest text and gap.
+
+Every run removes any parts.svg or parts-N.svg that this program drew and that the run doesn't write,
+so that nobody cuts a sheet from another mobile. To keep one, rename it.
 
 The sheet is taken to be even, stiff and thin, so widen `--gap` for thick stock. Knots, engraving and
 the cutter's kerf aren't weighed. Tags are sized for Arial, with an estimate for letters outside
 ASCII, so look over parts.svg in your cutter's software before you cut.
+
+## Fitting your cutter
+With `--bed`, parts-1.svg, parts-2.svg and so on replace parts.svg. Each is the size of the bed, with
+3 mm around every part, and the diagram's list says which sheet each part is on.
+
+    $ out/mobile examples/family.txt --sheet-weight 1800 --out tmp/family --bed 200x150
+    14 tags, 5 arms and 19 strings weigh 52.5 g, and turn in a space 175 mm across and 600 mm high.
+    Saved assembly.svg, and 2 sheets of 200 by 150 mm.
+
+The mobile stays the same if all its parts fit. Otherwise it's hung differently, and a family that's
+too large for one arm is spread over tiers of shorter arms, each hanging from the one above. That
+makes it taller, so look at the height before you cut: 300 children on a 300x200 bed need nearly 8 m.
+
+A tag that's too large for the bed is refused, and so are children for whom no way to hang is found.
+**The search may miss a way that exists.** A smaller `--text-size` or `--gap` makes it easier.
 
 ## What's proved
 These hold of every finished design, whatever the names, the options and the search's choices.
@@ -48,32 +68,40 @@ src/physics.stet says what the first two mean.
   so are a string and any part that it isn't tied to. Each part's outline is within the space that's
   allowed for it.
 - **Every name that was read has one tag,** which was made for that name, and there's no other tag.
-  It hangs from its parent's tag, or from the ring, with at most an arm between them.
+  It hangs from its parent's tag, or from the ring, with only arms between them. Without `--bed`
+  there's at most one.
 - **Each string number is on exactly two holes, on two different parts,** and no hole has another
   number. Those holes are where the string starts and ends.
+- **With `--bed`, every part has one place, on one sheet.** Its whole outline is at least 3 mm from
+  that sheet's edges and from every other part there.
 
-The proofs start at the list of names and end at the design, before it's drawn. They take each part's
-own area and centre of weight, and each tag's size and lettering, from the program's formulas. They
-treat parts as flat and strings as plumb lines, and don't show that a run finishes.
+The proofs start at the list of names and end at the design and its places, before they're drawn. They
+take each part's own area and centre of weight, and each tag's size and lettering, from the program's
+formulas. They treat parts as flat and strings as plumb lines, and don't show that a run finishes, or
+that a way is found to fit a bed.
 
 ## What's checked on every run
 The proofs rely on these, and the program would stop before saving if one failed: every branch has
 weight and height, every child has a place on its arm, an arm's holes are within its span, a tag
-carries at most one string, and a tag is large enough for its corners and its top hole.
+carries at most one string and an arm at least two, a tag is large enough for its corners and its top
+hole, and every part is small enough for the bed.
 
 ## What's only tested
 - Reading the outline and the options, and that a run finishes, for up to 2,000 names.
 - That those areas and centres are the real outlines'. A separate model weighs generated families.
 - That a part swings back when it's nudged, and that the mobile fits the space that's printed.
 - That holes and lettering are inside their parts, that a tag's lettering spells its name, and that
-  parts don't overlap on the sheet. test/lettering.py measures each character, up to U+FFFF, of
+  parts don't overlap in parts.svg. test/lettering.py measures each character, up to U+FFFF, of
   Liberation Sans, which shares Arial's widths, and of DejaVu Sans, and is skipped without those
   fonts. Emoji get the width of Noto's. Other characters and fonts, such as for Chinese or Hindi,
   aren't measured, and nor are joined letters or piles of marks.
-- That the two SVG files show the design, at full size, with red cut lines and black lettering.
+- That the SVG files show the design, at full size, with red cut lines and black lettering.
   test/rebuild.py strings up mobiles from the files alone, and checks their balance, room to turn,
-  room for knots, names, numbers and printed summary.
-- That the outline isn't saved over, that a full disk leaves the earlier drawings, and that neither a
-  power cut nor a second run at the same time leaves two drawings that don't match.
-- That the search saves room, and never does worse than level strings in the outline's order. It
-  doesn't promise the smallest mobile.
+  room for knots, names, numbers, margins, printed summary and the sheets that the diagram names.
+- That the outline isn't saved over or removed, that leftover sheets go and other files stay, that a
+  full disk leaves the earlier drawings, and that neither a power cut nor a second run at the same
+  time leaves a diagram beside another mobile's sheet.
+- That a mobile which fits the bed is kept, that tiers are compact, that a refusal gives the right
+  line, that no sheet is empty, and that no part's bounding box would have fitted an earlier sheet.
+- That the search saves room, and without `--bed` never does worse than level strings in the outline's
+  order. It doesn't promise the smallest mobile.

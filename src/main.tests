@@ -206,8 +206,10 @@ const readme: [u8] = embed "../README.md"
 const family_example: [u8] = embed "../examples/family.txt"
 
 test "the example prints what README.md says" with scenarios {
+  bed = each("", "--bed 200x150")
   with_tool(() => {
-    printed = run_command("- --sheet-weight 1800 --out out", input: family_example).stdout.lines()
+    printed =
+      run_command("- --sheet-weight 1800 --out out {bed}", input: family_example).stdout.lines()
     expect printed.size == 2 and printed.all(line => readme.contains(line))
   })
 }
