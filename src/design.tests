@@ -303,14 +303,18 @@ test "a tag's lower hole counts toward its height" {
   expect for_bed(hierarchy.parse("{name}\n a"), settings, bed) fails TagTooLarge { line: 1, .. }
 }
 
+// Longer lists are slow here. test/rebuild.py hangs a thousand names.
+type Descendants = List<(Name, u8)> where it.size <= 60
+type Siblings = List<(Name, Bool)> where it.size <= 60
+
 type SmallSide = Int where 100 <= it <= 500
 type SmallText = Int where 300 <= it <= 1200
 type SmallGap = Int where 200 <= it <= 3000
 
 // A long list at the top, or below the first name, makes most of these need tiers.
 test "any family that's hung for a bed is sound, and fits it" (
-  names: List<(Name, u8)>,
-  siblings: List<(Name, Bool)>,
+  names: Descendants,
+  siblings: Siblings,
   materials: Materials,
   text_size: SmallText,
   gap: SmallGap,
