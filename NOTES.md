@@ -1,12 +1,7 @@
 # Notes
 
 ## Open questions about the spec
-- **What if a leftover sheet can't be told from another file?** A parts-N.svg that can't be read, or
-  that's a link out of the folder, stops the run with 2. It might be another mobile's sheet.
-- **What if the outline is itself a leftover sheet?** It can't be removed, and it can't stay beside
-  the new diagram, so the run stops with 2. An outline that only quotes the title just stays.
-- **Should a mobile that's too tall for a room be refused?** Tiers trade width for height, so 300
-  children on a 300x200 bed hang nearly 8 m. The ticket gives no limit, so the height is just printed.
+None.
 
 ## Rules that must always hold
 1. Every arm hangs level: its pivot is over the centre of weight of the arm and all that's below it.
@@ -18,6 +13,8 @@
 7. With `--bed`, every part is whole on exactly one sheet, at least 3 mm from its edges and from the
    other parts, and the diagram names that sheet.
 8. The folder never has a diagram beside a sheet that this program drew for another mobile.
+9. With `--string-step`, every string is a whole multiple of the step.
+10. The line that counts the strings has each one once, at the length that the diagram gives it.
 
 ## Other rules
 - The sheet's weight is in grams per square metre, and arms and tags are cut from the same sheet.
@@ -44,11 +41,21 @@
   Latin, Greek and Cyrillic letters and punctuation.
 - Strings are numbered from 1 at the ring, with tags in the outline's order, and each after the string
   above it. They're whole millimetres long.
+- With `--string-step`, a string from the ring or a tag straight down to a tag has its usual length,
+  rounded up. The search may give any other string any multiple, so orders, arms and tiers can differ
+  from those without the option. A step of 1 gives the same files as no step.
+- The count of strings is printed whenever `--string-step` is given, even as 1, and isn't in the
+  diagram. As in the first line, counts have commas and lengths don't: "1,040 of 1200 mm".
+- The printed height takes in the gap below the lowest part, and is rounded up to 5 mm. A mobile is
+  never refused for being tall.
 - There's at least 15 mm of free string above each part, for tying.
 - An arm is 10 mm deep, and deeper from a span of 400 mm, up to 40 mm.
 - The same outline and options always give the same files.
 - Every run removes each parts.svg or parts-N.svg that it doesn't write, if that has the title of this
   program's parts drawings. N is 1, 2 and so on, so parts-0.svg and parts-01.svg stay.
+- A parts-N.svg that can't be read, or that's a link out of the folder, stops the run with 2, since it
+  might be another mobile's sheet. So does an outline that's itself a leftover sheet. An outline that
+  only quotes the title just stays.
 - Earlier drawings in the folder are replaced or removed, but the outline never is. Piped text could
   have come from any file, so then only an SVG or an empty file may go.
 - A full disk, or a drawing to replace or remove that's read-only or a link, stops the run with every
