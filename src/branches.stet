@@ -134,7 +134,7 @@ pub fn from_arm(children: [Branch], row: [Slot], settings: Settings) -> Branch {
   require row.size == children.size
   claim is_sound(result, children, settings) and result.shape is :arm(_)
 
-  lowered = row.map(slot => children[slot.child].sweep.lowered(slot.drop))
+  lowered = row.map(slot => children[slot.child].sweep.lowered(slot.drop * sweeps.layer_height))
   places = sweeps.space_out(lowered, settings.gap)
   bar = Bar { span: places[places.size - 1] }
   first_layer = first_layer_below(bar.height(), settings)

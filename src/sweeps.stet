@@ -5,22 +5,30 @@ import ./geometry { Length, mm }
 pub const layer_height = 5 * mm
 
 // The radius of each disc, from the top down. It's 0 where there's only the string.
-pub data Sweep { radii: List<Length> = [] }
+// The branch ends `spare` above the bottom of the last disc.
+pub data Sweep { radii: List<Length> = [], spare: PartOfLayer = 0 }
+
+pub type PartOfLayer = Int where 0 <= it < layer_height
 
 pub fn layers_in(height: Int) -> Size { height.ceil_div(layer_height) }
+
+fn spare_below(depth: Int) -> PartOfLayer { layers_in(depth) * layer_height - depth }
 
 // The sweep of one part. It takes in the gap below the part too, so parts that have no layer in
 // common are at least that far apart.
 pub fn of_part(radius: Length, height: Int, gap: Int) -> Sweep {
-  claim result.radii.size * layer_height >= height + gap
+  claim result.depth() == height + gap
   claim every disc in result.radii { disc == radius }
 
-  Sweep { radii: List.filled(layers_in(height + gap), radius) }
+  Sweep { radii: List.filled(layers_in(height + gap), radius), spare: spare_below(height + gap) }
 }
 
 pub fn Sweep.width(self) -> Int { 2 * (@radii.max() else 0) }
 
 pub fn Sweep.height(self) -> Int { @radii.size * layer_height }
+
+// The height before it's rounded up to whole layers.
+pub fn Sweep.depth(self) -> Int { @height() - @spare }
 
 // What a compact mobile has least of.
 pub fn Sweep.size(self) -> i128 { i128(@width()) * @height() }
@@ -32,24 +40,33 @@ pub spec fn Sweep.radius_at(self, y: Int) -> Int {
   if 0 <= y < @height() { @radii[y / layer_height] } else { 0 }
 }
 
-pub spec fn is_lowered(lowered: Sweep, sweep: Sweep, layers: Int) -> Bool {
-  lowered.radii.size == layers + sweep.radii.size and every y in 0..lowered.height() {
-    lowered.radius_at(y) == sweep.radius_at(y - layers * layer_height)
-  }
+pub spec fn is_lowered(lowered: Sweep, sweep: Sweep, distance: Int) -> Bool {
+  lowered.depth() == distance + sweep.depth()
+    and every y in 0..lowered.depth() { lowered.radius_at(y) >= sweep.radius_at(y - distance) }
 }
 
-// The same branch on a string that's longer by this many layers.
-pub fn Sweep.lowered(self, layers: Size) -> Sweep {
-  claim is_lowered(result, self, layers)
+// The same branch on a string that's longer by `distance`.
+pub fn Sweep.lowered(self, distance: Length) -> Sweep {
+  claim is_lowered(result, self, distance)
 
-  Sweep { radii: List<Length>.filled(layers, 0) + @radii }
+  (first, depth) = (distance / layer_height, distance + @depth())
+  var radii = List<Length>.filled(first, 0) + @radii
+  if distance % layer_height > 0 {
+    // Each disc now reaches into the next layer too.
+    radii.grow_to(layers_in(depth), 0)
+    for layer in first + 1..radii.size {
+      radii[layer] = max(radii[layer], @radii[layer - first - 1])
+    }
+  }
+
+  Sweep { radii, spare: spare_below(depth) }
 }
 
 // Whether `outer` takes in all of `inner`, if that starts at the layer `first` and its string is
 // `offset` from outer's.
 pub spec fn covers(outer: Sweep, inner: Sweep, first: Int, offset: Int) -> Bool {
   0 <= first
-    and first + inner.radii.size <= outer.radii.size
+    and first * layer_height + inner.depth() <= outer.depth()
     and every layer, radius in inner.radii { outer.radii[first + layer] >= offset + radius }
 }
 
@@ -57,6 +74,7 @@ pub fn Sweep.cover(edit self, inner: Sweep, first: Size, offset: Int) {
   claim covers(self, inner, first, offset)
   claim covers(self, old self, 0, 0)
 
+  @spare = spare_below(max(@depth(), first * layer_height + inner.depth()))
   @radii.grow_to(first + inner.radii.size, 0)
   for layer, radius in inner.radii {
     @radii[first + layer] = max(@radii[first + layer], offset + radius)
