@@ -7,8 +7,11 @@ import ./geometry { Length, Point, mm }
 import ./sweeps { Sweep }
 import ./tags { Tag }
 
-// `gap` is the least room between any two things that turn.
-pub data Settings { materials: Materials, text_size: Int, gap: Length }
+// `gap` is the least room between any two things that turn. Every string's length is a multiple of
+// `string_step`. They come out in whole millimetres anyway, so the default changes none.
+pub data Settings { materials: Materials, text_size: Int, gap: Length, string_step: Step = mm }
+
+pub type Step = Int where it >= mm
 
 pub type Shape = tag(Tag) | arm(Arm)
 
@@ -88,7 +91,8 @@ pub data Tie { hole: Point, length: Int }
 pub data Branch { shape: Shape, ties: List<Tie>, sweep: Sweep, weight: Weight }
   where weight > 0 and sweep.radii.size > 0
 
-// A child's place in the row below an arm. `drop` is how many layers lower it hangs than it has to.
+// A child's place in the row below an arm. `drop` is how many layers lower it hangs than it has to,
+// before its string is rounded up.
 pub data Slot { child: Size, drop: Size }
 
 const room_for_knots = 15 * mm
@@ -98,9 +102,19 @@ fn first_layer_below(height: Int, settings: Settings) -> Size {
   sweeps.layers_in(height + max(room_for_knots, settings.gap))
 }
 
-fn Branch.tied_to(self, hole: Point, first_layer: Size) -> Tie {
-  Tie { hole, length: first_layer * sweeps.layer_height + @shape.top_hole().y - hole.y }
+// The shortest string that puts the branch's top at this layer, or below it.
+fn Branch.tied_to(self, hole: Point, layer: Size, step: Step) -> Tie {
+  length = layer * sweeps.layer_height + @shape.top_hole().y - hole.y
+  Tie { hole, length: length.round_up(step) }
 }
+
+// How far below this layer the branch's top hangs.
+fn Branch.distance_below(self, layer: Size, tie: Tie) -> Length {
+  tie.hole.y + tie.length - @shape.top_hole().y - layer * sweeps.layer_height
+}
+
+// The most layers by which rounding a string can lower its branch.
+pub fn Settings.rounding_layers(self) -> Size { sweeps.layers_in(@string_step - mm) }
 
 fn Branch.weight_on(self, tie: Tie, materials: Materials) -> Weight {
   @weight + materials.string_weight(tie.length)
@@ -120,9 +134,9 @@ pub fn from_tag(tag: Tag, child: read Branch?, settings: Settings) -> Branch {
 
   if child is some(below) {
     first_layer = first_layer_below(tag.height, settings)
-    tie = below.tied_to(tag.lower_hole(), first_layer)
+    tie = below.tied_to(tag.lower_hole(), first_layer, settings.string_step)
     branch.ties.push(tie)
-    branch.sweep.cover(below.sweep, first_layer, 0)
+    branch.sweep.cover(below.sweep.lowered(below.distance_below(first_layer, tie)), first_layer, 0)
     branch.weight += below.weight_on(tie, materials) - materials.hole_weight()
   }
 
@@ -134,25 +148,8 @@ pub fn from_arm(children: [Branch], row: [Slot], settings: Settings) -> Branch {
   require row.size == children.size
   claim is_sound(result, children, settings) and result.shape is :arm(_)
 
-  lowered = row.map(slot => children[slot.child].sweep.lowered(slot.drop * sweeps.layer_height))
-  places = sweeps.space_out(lowered, settings.gap)
-  bar = Bar { span: places[places.size - 1] }
-  first_layer = first_layer_below(bar.height(), settings)
-
   slots = slots_of_children(row)
-  var ties = List<Tie>()
-  for number, at in slots {
-    invariant ties.size == number
-    invariant every i, tie in ties {
-      tie.hole.x == places[slots[i]]
-        and (if 0 <= tie.hole.x <= bar.span { 0 <= tie.hole.y <= bar.exact_height() })
-        and is_placed(children[i], tie, lowered[slots[i]], first_layer)
-    }
-
-    tie = children[number].tied_to(bar.hole(places[at]), first_layer + row[at].drop)
-    ties.push(tie)
-  }
-
+  HungRow { bar, first_layer, lowered, places, ties } = hang_row(children, row, slots, settings)
   (arm, weight) = balance_arm(bar, children, ties, settings.materials)
   sweep = sweep_of_arm(arm, lowered, places, first_layer, settings.gap)
   prove every i, child in children { sweeps_child(sweep, arm.pivot, child, ties[i]) } by {
@@ -179,6 +176,41 @@ pub fn from_arm(children: [Branch], row: [Slot], settings: Settings) -> Branch {
   }
 
   Branch { shape: :arm(arm), ties, sweep, weight }
+}
+
+// `lowered` and `places` are in the row's order, and `ties` in the children's.
+data HungRow {
+  bar: Bar,
+  first_layer: Size,
+  lowered: List<Sweep>,
+  places: List<Int>,
+  ties: List<Tie>,
+}
+
+// Rounding a string lowers its child, which may then need more room. That moves the holes along the
+// arch, which changes the rounding again. The row only ever spreads, so this comes to rest.
+fn hang_row(children: [Branch], row: [Slot], slots: [Size], settings: Settings) -> HungRow {
+  var distances: List<Length> = row.map(slot => slot.drop * sweeps.layer_height)
+  var earlier: List<Int>? = none
+  loop {
+    lowered = List.filled_by(row.size, at => children[row[at].child].sweep.lowered(distances[at]))
+    places = sweeps.space_out(lowered, settings.gap, earlier)
+    bar = Bar { span: places[places.size - 1] }
+    first_layer = first_layer_below(bar.height(), settings)
+
+    var ties = List<Tie>(), has_moved = false
+    for number, at in slots {
+      child = children[number]
+      tie = child.tied_to(bar.hole(places[at]), first_layer + row[at].drop, settings.string_step)
+      distance = child.distance_below(first_layer, tie)
+      if distance != distances[at] { has_moved = true }
+      distances[at] = distance
+      ties.push(tie)
+    }
+
+    if not has_moved { return HungRow { bar, first_layer, lowered, places, ties } }
+    earlier = places
+  }
 }
 
 // Returns the arm that balances the children, and the weight of it and them.

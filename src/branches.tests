@@ -35,3 +35,23 @@ test "an arm's sweep takes in its strings, in the room that's left for knots" {
   string_offset = (40 * mm + close.gap) / 2
   expect branch.sweep.radii.all(radius => radius >= string_offset)
 }
+
+test "a string is rounded up to the step, and the weight and the height take that in" {
+  (step, length, height) = each((1, 23, 75), (23, 23, 75), (10, 30, 85), (22, 44, 100))
+  materials = Materials { sheet: 1000, string: 1000 }
+  stepped = Settings { ..settings, materials, string_step: step * mm }
+  pair = from_tag(card, from_tag(card, none, stepped), stepped)
+  expect pair.ties[0].length == length * mm and pair.sweep.height() == height * mm
+  expect pair.weight == 2 * gram + length * gram / 1000 - 3 * materials.hole_weight()
+}
+
+test "children that rounding brings to the same height are moved apart" {
+  stepped = Settings { ..settings, string_step: 50 * mm }
+  leaves = List.filled(2, from_tag(card, none, stepped))
+
+  // Before rounding, both of these drops clear the first card, which takes up seven layers.
+  (drop, lower_length, span) = each((12, 100, 50), (15, 150, 30))
+  branch = from_arm(leaves, [Slot { child: 0, drop: 5 }, Slot { child: 1, drop }], stepped)
+  expect branch.ties.map(tie => tie.length) == [100 * mm, lower_length * mm]
+  expect branch.ties[1].hole.x == span * mm
+}

@@ -149,8 +149,11 @@ fn expect_works(design: Design, members: [Member], settings: Settings) {
   expect_level(design, hung, settings.materials)
   expect_room_to_turn(design, hung, settings.gap)
   expect_family_kept(members, design.mobile, hung)
+  lowest = solids(hung).map(solid => solid.bottom).max() else 0
+  expect design.height == (lowest + settings.gap).round_up(5 * mm)
   for at, part in design.mobile.parts {
     expect part.origin.y == hung[at].depth and hung[at].length % mm == 0
+    expect hung[at].length % settings.string_step == 0
     if part.kind is :arm { expect part.holes.size >= 3 }
     for i, hole in part.holes {
       expect measure.depth_inside(hung[at].outline, hole.at) >= 250.0
@@ -202,6 +205,32 @@ test "any family is sound, in any material" (
 ) {
   set_time_limit(120s)
   expect_sound(family(names), Settings { materials, text_size, gap })
+}
+
+type StepInMillimetres = Int where 2 <= it <= 50
+type Relatives = List<(Name, u8)> where it.size <= 30
+
+// The lengths of the strings that run from the ring or a tag straight down to a tag.
+fn direct_lengths(mobile: Mobile) -> List<Int> {
+  mobile.cords
+    .filter(cord => [cord.upper, cord.lower].all(at => mobile.parts[at].kind is not :arm))
+    .map(cord => cord.length)
+}
+
+test "any family is sound with a string step, which rounds up the strings between tags" (
+  names: Relatives,
+  materials: Materials,
+  text_size: TextSize,
+  gap: Gap,
+  step: StepInMillimetres,
+) {
+  set_time_limit(120s)
+  (members, usual) = (family(names), Settings { materials, text_size, gap })
+  settings = Settings { ..usual, string_step: step * mm }
+  design = for_hierarchy(members, settings)
+  expect_works(design, members, settings)
+  expect direct_lengths(design.mobile) == direct_lengths(for_hierarchy(members, usual).mobile)
+    .map(length => length.round_up(step * mm))
 }
 
 fn plain_size(members: [Member]) -> i128 {
@@ -260,6 +289,15 @@ test "five generations of three fit four sheets of 600 by 400" {
 }
 
 test "300 children fit 300 by 200" { _ = sound_for_bed(margarets([1, 300]), 300, 200) }
+
+test "tiers fit their bed with a string step too" {
+  settings = Settings { ..defaults, string_step: each(3, 10, 50) * mm }
+  members = hierarchy.parse(each(margarets([1, 30]), margarets([1, 3, 3, 3])))
+  bed = Bed { width: 300, height: 200 }
+  design = for_bed(members, settings, bed)
+  expect fits(design.mobile, bed)
+  expect_works(design, members, settings)
+}
 
 test "the top names are spread too, and a low bed limits an arm's arch" {
   expect has_tiers(sound_for_bed(margarets([30]), 10_000, 100).mobile)

@@ -19,6 +19,7 @@ data Options {
   out: cli.File,  // the folder for the drawings
   sheet_weight: balance.GramsPerSquareMetre,  // in grams per square metre
   string_weight: balance.MilligramsPerMetre = 200,  // in milligrams per metre
+  string_step: StringStep?,  // make every string's length a multiple of this
   text_size: TextSize = 12,  // the size of the names' lettering
   gap: Gap = 10,  // the least room between branches as they turn
   sheet_width: SheetWidth?,  // how wide the parts may be laid out (600 by default)
@@ -27,6 +28,7 @@ data Options {
 
 const default_sheet_width = 600
 
+type StringStep = Int where 1 <= it <= 50
 type TextSize = Int where 3 <= it <= 50
 type Gap = Int where 2 <= it <= 100
 type SheetWidth = Int where 100 <= it <= 10_000
@@ -36,6 +38,7 @@ Options is cli.Cli {
   out as "-o --out FOLDER",
   sheet_weight as "-w --sheet-weight GRAMS",
   string_weight as "--string-weight MG",
+  string_step as "--string-step MM",
   text_size as "--text-size MM",
   gap as "--gap MM",
   sheet_width as "--sheet-width MM",
@@ -47,6 +50,7 @@ fn Options.settings(self) -> Settings {
     materials: Materials { sheet: @sheet_weight, string: @string_weight },
     text_size: @text_size * mm,
     gap: @gap * mm,
+    string_step: (@string_step else 1) * mm,
   }
 }
 

@@ -331,3 +331,29 @@ test "two runs with different sheets leave one run's drawings" with scenarios {
     check_concurrent("family -w 1800 -o out --text-size 25 --bed 100x100", "club -w 1800 -o out")
   })
 }
+
+test "a string step that isn't a whole number from 1 to 50 exits with 2" with scenarios {
+  step = each("0", "51", "2.5", "-1", "10mm", "ten", "99999999999999999999", "")
+  with_tool(() => {
+    result = run_command("- -o out -w 1800 --string-step {step}", input: "Ada\n  Theo\n")
+    expect result.exit_code == 2 and result.stdout == "" and result.stderr.contains("--string-step")
+  })
+}
+
+test "a string step of 1 gives the same drawings as none" with scenarios {
+  (option, sheet) = each(("--sheet-width 300", "parts.svg"), ("--bed 120x150", "parts-1.svg"))
+  with_tool(() => {
+    for rest in ["-o a", "-o b --string-step 1"] {
+      expect run_command("- -w 1800 {option} {rest}", input: family_example).exit_code == 0
+    }
+
+    for name in ["assembly.svg", sheet] { expect saved("a/{name}") == saved("b/{name}") }
+  })
+}
+
+test "the diagram lists the rounded lengths" with scenarios {
+  with_tool(() => {
+    expect run_command("- -o out -w 1800 --string-step 10", input: "Ada\n  Theo\n").exit_code == 0
+    expect saved("out/assembly.svg").count(">30 mm<") == 2
+  })
+}

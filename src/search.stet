@@ -37,7 +37,7 @@ pub data Choice { row: List<Slot>, branch: Branch }
 pub fn best_branch(children: [Branch], settings: Settings, height_price: HeightPrice) -> Branch {
   claim branches.is_sound(result, children, settings) and result.shape is :arm(_)
 
-  best_of(children, starting_rows(children), settings, Goal { height_price }).branch
+  best_of(children, starting_rows(children, settings), settings, Goal { height_price }).branch
 }
 
 // Returns none if no row is found whose span is at most `longest_span`. One is always found if the
@@ -49,7 +49,8 @@ pub fn best_within(
   longest_span: Int,
 ) -> Choice? {
   goal = Goal { height_price, longest_span }
-  best = best_of(children, starting_rows(children) + [winged_row(children)], settings, goal)
+  starts = starting_rows(children, settings) + [winged_row(children, settings)]
+  best = best_of(children, starts, settings, goal)
   if goal.excess(best.branch) == 0 { best } else { none }
 }
 
@@ -66,11 +67,11 @@ fn best_of(children: [Branch], starts: [List<Slot>], settings: Settings, goal: G
 }
 
 // A level row, and one that has every other child below its neighbours.
-fn starting_rows(children: [Branch]) -> List<List<Slot>> {
+fn starting_rows(children: [Branch], settings: Settings) -> List<List<Slot>> {
   level = branches.level_row(children.size)
   shortest_first = level.map(slot => slot.child).sorted_by(child => layers(children[child]))
   upper_count = children.size / 2
-  drop = layers(children[shortest_first[upper_count - 1]])
+  drop = drop_below(children[shortest_first[upper_count - 1]], settings)
   zigzag = List.filled_by(children.size, at => if at % 2 == 1 {
     Slot { child: shortest_first[at / 2], drop: 0 }
   } else {
@@ -82,7 +83,7 @@ fn starting_rows(children: [Branch]) -> List<List<Slot>> {
 
 // The widest child is in the middle, below the rest. Those zigzag outward on each side, narrowest
 // first, so each one clears the strings beside it and adds only its own clearance to the span.
-fn winged_row(children: [Branch]) -> List<Slot> {
+fn winged_row(children: [Branch], settings: Settings) -> List<Slot> {
   var order =
     List.filled_by(children.size, child => child).sorted_by(child => children[child].sweep.width())
   widest = order.pop() else panic("an arm has children")
@@ -90,20 +91,27 @@ fn winged_row(children: [Branch]) -> List<Slot> {
   // They go to the left and right in turn, two high and then two low.
   var low_drop = 0
   for at, child in order {
-    if at % 4 < 2 { low_drop = max(low_drop, layers(children[child])) }
+    if at % 4 < 2 {
+      low_drop = max(low_drop, drop_below(children[child], settings))
+    }
   }
 
   var wings = [List<Slot>(), List<Slot>()], bottom = 0
   for at, child in order {
     drop = if at % 4 < 2 { 0 } else { low_drop }
     wings[at % 2].push(Slot { child, drop })
-    bottom = max(bottom, drop + layers(children[child]))
+    bottom = max(bottom, drop + drop_below(children[child], settings))
   }
 
   wings[0].reversed() + [Slot { child: widest, drop: bottom }] + wings[1]
 }
 
 fn layers(branch: Branch) -> Size { branch.sweep.radii.size }
+
+// The drop that clears the whole of this branch, however its string is rounded.
+fn drop_below(branch: Branch, settings: Settings) -> Size {
+  layers(branch) + settings.rounding_layers()
+}
 
 // Keeps each change that helps, until none does.
 fn climb(children: [Branch], start: [Slot], settings: Settings, goal: Goal) -> Choice {

@@ -50,13 +50,16 @@ test "a limit on the span staggers tags however dear height is, or else there's 
 }
 
 type Extent = Int where 12 <= it <= 200
+type StepInMillimetres = Int where 1 <= it <= 50
 
 test "the winged row needs only the clearances of all but the widest child" (
   pair: [(Extent, Extent); 2],
   rest: List<(Extent, Extent)>,
+  step: StepInMillimetres,
 ) {
+  stepped = Settings { ..settings, string_step: each(1, step) * mm }
   children = (rest + pair).map(((half_width, height)) => leaf(half_width, height))
   clearances = children.map(child => clearance(child, settings)).sorted()
-  branch = branches.from_arm(children, winged_row(children), settings)
+  branch = branches.from_arm(children, winged_row(children, stepped), stepped)
   expect branch.ties.all(tie => tie.hole.x <= clearances[..children.size - 1].sum())
 }

@@ -101,8 +101,8 @@ fn least_distance(a: Sweep, b: Sweep) -> Int {
 }
 
 // Hangs the branches from left to right, as closely as they can turn. Returns where each one's
-// string is, starting from 0.
-pub fn space_out(row: [Sweep], gap: Int) -> List<Int> {
+// string is, starting from 0. Neighbours are never closer than at their `earlier` places.
+pub fn space_out(row: [Sweep], gap: Int, earlier: [Int]? = none) -> List<Int> {
   claim result.size == row.size
   claim every right in 0..row.size {
     every left in 0..right {
@@ -114,7 +114,11 @@ pub fn space_out(row: [Sweep], gap: Int) -> List<Int> {
   for at, sweep in row {
     invariant every left in 0..at { covers(taken, row[left], 0, places[left] + gap) }
 
-    x = least_distance(taken, sweep)
+    var x = least_distance(taken, sweep)
+    if earlier is some(before) and at > 0 {
+      x = max(x, places[at - 1] + before[at] - before[at - 1])
+    }
+
     places.push(x)
     taken.cover(sweep, 0, x + gap)
   }

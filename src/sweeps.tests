@@ -9,6 +9,10 @@ test "a lowered branch only has to clear its neighbour with its string" {
   expect space_out([tag, tag.lowered(5 * mm)], 10) == [0, 70]
 }
 
+test "a row that's spaced again only ever spreads" {
+  expect space_out([tag, tag, tag.lowered(10 * mm)], 10, [0, 40, 100]) == [0, 70, 130]
+}
+
 test "two wide branches clear each other below a short one" {
   wide = Sweep { radii: [10, 10, 200] }
   expect space_out([wide, tag, wide], 10) == [0, 50, 410]
