@@ -254,6 +254,13 @@ test "the search saves at least a quarter of the room for a club's history" {
   expect_sound(members, plywood)
 }
 
+test "a step of 10 mm adds at most a fifth to the room for a club's history, or for 30 children" {
+  members = hierarchy.parse(each(club_history.utf8_lossy(), margarets([1, 30])))
+  usual = for_hierarchy(members, defaults)
+  stepped = for_hierarchy(members, Settings { ..defaults, string_step: 10 * mm })
+  expect 5 * stepped.width * stepped.height <= 6 * usual.width * usual.height
+}
+
 const defaults = Settings { ..plywood, text_size: 12 * mm }
 
 // Each generation has this many children for each name of the one before.

@@ -121,7 +121,7 @@ fn climb(children: [Branch], start: [Slot], settings: Settings, goal: Goal) -> C
   var tries = 0, at = 0, slots_without_gain = 0
   while slots_without_gain < row.size and tries < max_tries {
     slots_without_gain += 1
-    for change in changes_at(children, row, at) {
+    for change in changes_at(children, row, at, settings) {
       tries += 1
       changed_row = apply(row, at, change)
       branch = branches.from_arm(children, changed_row, settings)
@@ -144,8 +144,8 @@ type Change = drop_to(Size) | trade_with(Size) | move_to(Size)
 // How far along the row a child is tried.
 const reach = 6
 
-fn changes_at(children: [Branch], row: [Slot], at: Size) -> List<Change> {
-  slot = row[at]
+fn changes_at(children: [Branch], row: [Slot], at: Size, settings: Settings) -> List<Change> {
+  (slot, rounding) = (row[at], settings.rounding_layers())
   var drops: List<Int> = [0, slot.drop - 4, slot.drop - 1, slot.drop + 1, slot.drop + 4]
   var changes = List<Change>()
   for other in max(at - reach, 0)..min(at + reach + 1, row.size) {
@@ -162,6 +162,8 @@ fn changes_at(children: [Branch], row: [Slot], at: Size) -> List<Change> {
     }
   }
 
+  // A string may have to change by a whole step before its child moves, or clears a ledge.
+  drops += drops.map(drop => drop + rounding) + [slot.drop - rounding]
   drops.retain(drop => drop >= 0 and drop != slot.drop)
   drops.sort()
   drops.dedup()

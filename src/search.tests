@@ -40,6 +40,36 @@ test "three children come within 5% of the best of every order and drop" {
   expect cost(best_branch(children, settings, 50), 50).0 * 100 <= least * 105
 }
 
+// Tries every order, with each string up to seven steps longer than it has to be.
+fn least_cost_in_steps(children: [Branch], stepped: Settings) -> Int {
+  var least = Int.max_value()
+  for order in [[0, 1, 2], [1, 0, 2], [0, 2, 1]] {
+    for steps in 0..8 * 8 * 8 {
+      row = List.filled_by(3, at => {
+        Slot { child: order[at], drop: steps / 8.pow(at) % 8 * stepped.string_step / (5 * mm) }
+      })
+
+      least = min(least, cost(branches.from_arm(children, row, stepped), 50).0)
+    }
+  }
+
+  least
+}
+
+test "with a string step, three children come within 15% of the best, and 2% on average" {
+  var percents = List<Int>()
+  for step in [10, 20, 25, 50] {
+    stepped = Settings { ..settings, string_step: step * mm }
+    for (half_width, height) in [(15, 20), (15, 50), (60, 20), (60, 50)] {
+      children = [leaf(half_width, 20), leaf(30, height), leaf(45, 30)]
+      found = cost(best_branch(children, stepped, 50), 50).0
+      percents.push((100 * found).ceil_div(least_cost_in_steps(children, stepped)))
+    }
+  }
+
+  expect percents.all(percent => percent <= 115) and percents.sum() <= 102 * percents.size
+}
+
 fn span_of(choice: Choice) -> Int { choice.branch.ties.map(tie => tie.hole.x).max() else 0 }
 
 test "a limit on the span staggers tags however dear height is, or else there's no row" {
