@@ -7,9 +7,9 @@ import ./geometry { Length, Point, mm }
 import ./sweeps { Sweep }
 import ./tags { Tag }
 
-// `gap` is the least room between any two things that turn. Every string's length is a multiple of
-// `string_step`. They come out in whole millimetres anyway, so the default changes none.
-pub data Settings { materials: Materials, text_size: Int, gap: Length, string_step: Step = mm }
+// `gap` is the least room between any two things that turn. If there's a `string_step`, every
+// string's length is a multiple of it.
+pub data Settings { materials: Materials, text_size: Int, gap: Length, string_step: Step? = none }
 
 pub type Step = Int where it >= mm
 
@@ -102,19 +102,16 @@ fn first_layer_below(height: Int, settings: Settings) -> Size {
   sweeps.layers_in(height + max(room_for_knots, settings.gap))
 }
 
-// The shortest string that puts the branch's top at this layer, or below it.
-fn Branch.tied_to(self, hole: Point, layer: Size, step: Step) -> Tie {
-  length = layer * sweeps.layer_height + @shape.top_hole().y - hole.y
-  Tie { hole, length: length.round_up(step) }
+// Returns the shortest string that puts the branch's top at this layer or below it, and how far
+// below it that is.
+fn Branch.tied_to(self, hole: Point, layer: Size, step: Step?) -> (Tie, Length) {
+  least = layer * sweeps.layer_height + @shape.top_hole().y - hole.y
+  length = if step is some(multiple) { least.round_up(multiple) } else { least }
+  (Tie { hole, length }, length - least)
 }
 
-// How far below this layer the branch's top hangs.
-fn Branch.distance_below(self, layer: Size, tie: Tie) -> Length {
-  tie.hole.y + tie.length - @shape.top_hole().y - layer * sweeps.layer_height
-}
-
-// The most layers by which rounding a string can lower its branch.
-pub fn Settings.rounding_layers(self) -> Size { sweeps.layers_in(@string_step - mm) }
+// The most layers by which rounding can lower a branch. Strings are already whole millimetres.
+pub fn Settings.rounding_layers(self) -> Size { sweeps.layers_in((@string_step else mm) - mm) }
 
 fn Branch.weight_on(self, tie: Tie, materials: Materials) -> Weight {
   @weight + materials.string_weight(tie.length)
@@ -134,9 +131,9 @@ pub fn from_tag(tag: Tag, child: read Branch?, settings: Settings) -> Branch {
 
   if child is some(below) {
     first_layer = first_layer_below(tag.height, settings)
-    tie = below.tied_to(tag.lower_hole(), first_layer, settings.string_step)
+    (tie, rounding) = below.tied_to(tag.lower_hole(), first_layer, settings.string_step)
     branch.ties.push(tie)
-    branch.sweep.cover(below.sweep.lowered(below.distance_below(first_layer, tie)), first_layer, 0)
+    branch.sweep.cover(below.sweep.lowered(rounding), first_layer, 0)
     branch.weight += below.weight_on(tie, materials) - materials.hole_weight()
   }
 
@@ -199,10 +196,11 @@ fn hang_row(children: [Branch], row: [Slot], slots: [Size], settings: Settings) 
     first_layer = first_layer_below(bar.height(), settings)
 
     var ties = List<Tie>(), has_moved = false
+    ties.reserve(row.size)
     for number, at in slots {
-      child = children[number]
-      tie = child.tied_to(bar.hole(places[at]), first_layer + row[at].drop, settings.string_step)
-      distance = child.distance_below(first_layer, tie)
+      (hole, drop) = (bar.hole(places[at]), row[at].drop)
+      (tie, rounding) = children[number].tied_to(hole, first_layer + drop, settings.string_step)
+      distance = drop * sweeps.layer_height + rounding
       if distance != distances[at] { has_moved = true }
       distances[at] = distance
       ties.push(tie)

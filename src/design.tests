@@ -153,7 +153,7 @@ fn expect_works(design: Design, members: [Member], settings: Settings) {
   expect design.height == (lowest + settings.gap).round_up(5 * mm)
   for at, part in design.mobile.parts {
     expect part.origin.y == hung[at].depth and hung[at].length % mm == 0
-    expect hung[at].length % settings.string_step == 0
+    if settings.string_step is some(step) { expect hung[at].length % step == 0 }
     if part.kind is :arm { expect part.holes.size >= 3 }
     for i, hole in part.holes {
       expect measure.depth_inside(hung[at].outline, hole.at) >= 250.0

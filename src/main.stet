@@ -50,7 +50,7 @@ fn Options.settings(self) -> Settings {
     materials: Materials { sheet: @sheet_weight, string: @string_weight },
     text_size: @text_size * mm,
     gap: @gap * mm,
-    string_step: (@string_step else 1) * mm,
+    string_step: @string_step.map(step => step * mm),
   }
 }
 

@@ -41,12 +41,13 @@ test "three children come within 5% of the best of every order and drop" {
 }
 
 // Tries every order, with each string up to seven steps longer than it has to be.
-fn least_cost_in_steps(children: [Branch], stepped: Settings) -> Int {
+fn least_cost_in_steps(children: [Branch], step: Int) -> Int {
+  stepped = Settings { ..settings, string_step: step * mm }
   var least = Int.max_value()
   for order in [[0, 1, 2], [1, 0, 2], [0, 2, 1]] {
     for steps in 0..8 * 8 * 8 {
       row = List.filled_by(3, at => {
-        Slot { child: order[at], drop: steps / 8.pow(at) % 8 * stepped.string_step / (5 * mm) }
+        Slot { child: order[at], drop: steps / 8.pow(at) % 8 * step / 5 }
       })
 
       least = min(least, cost(branches.from_arm(children, row, stepped), 50).0)
@@ -63,7 +64,7 @@ test "with a string step, three children come within 15% of the best, and 2% on 
     for (half_width, height) in [(15, 20), (15, 50), (60, 20), (60, 50)] {
       children = [leaf(half_width, 20), leaf(30, height), leaf(45, 30)]
       found = cost(best_branch(children, stepped, 50), 50).0
-      percents.push((100 * found).ceil_div(least_cost_in_steps(children, stepped)))
+      percents.push((100 * found).ceil_div(least_cost_in_steps(children, step)))
     }
   }
 
@@ -87,7 +88,7 @@ test "the winged row needs only the clearances of all but the widest child" (
   rest: List<(Extent, Extent)>,
   step: StepInMillimetres,
 ) {
-  stepped = Settings { ..settings, string_step: each(1, step) * mm }
+  stepped = Settings { ..settings, string_step: if each(false, true) { step * mm } else { none } }
   children = (rest + pair).map(((half_width, height)) => leaf(half_width, height))
   clearances = children.map(child => clearance(child, settings)).sorted()
   branch = branches.from_arm(children, winged_row(children, stepped), stepped)

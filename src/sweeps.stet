@@ -49,15 +49,17 @@ pub spec fn is_lowered(lowered: Sweep, sweep: Sweep, distance: Int) -> Bool {
 pub fn Sweep.lowered(self, distance: Length) -> Sweep {
   claim is_lowered(result, self, distance)
 
-  (first, depth) = (distance / layer_height, distance + @depth())
-  var radii = List<Length>.filled(first, 0) + @radii
-  if distance % layer_height > 0 {
-    // Each disc now reaches into the next layer too.
-    radii.grow_to(layers_in(depth), 0)
-    for layer in first + 1..radii.size {
-      radii[layer] = max(radii[layer], @radii[layer - first - 1])
-    }
-  }
+  first = distance / layer_height
+  var radii = List<Length>()
+  radii.reserve(first + @radii.size + 1)
+  radii.grow_to(first, 0)
+  radii.extend(@radii)
+  if distance % layer_height == 0 { return Sweep { radii, spare: @spare } }
+
+  // Each disc now reaches into the next layer too.
+  depth = distance + @depth()
+  radii.grow_to(layers_in(depth), 0)
+  for layer in first + 1..radii.size { radii[layer] = max(radii[layer], @radii[layer - first - 1]) }
 
   Sweep { radii, spare: spare_below(depth) }
 }
@@ -74,7 +76,7 @@ pub fn Sweep.cover(edit self, inner: Sweep, first: Size, offset: Int) {
   claim covers(self, inner, first, offset)
   claim covers(self, old self, 0, 0)
 
-  @spare = spare_below(max(@depth(), first * layer_height + inner.depth()))
+  if first * layer_height + inner.depth() > @depth() { @spare = inner.spare }
   @radii.grow_to(first + inner.radii.size, 0)
   for layer, radius in inner.radii {
     @radii[first + layer] = max(@radii[first + layer], offset + radius)
