@@ -30,6 +30,13 @@ pub fn summary(plan: Design) -> Text {
   "{tags}, {arms} and {strings} weigh {grams(plan.weight)} g, and turn in a space {room}."
 }
 
+// As in the summary, counts have commas and lengths don't.
+pub fn string_counts(mobile: Mobile) -> Text {
+  batches =
+    mobile.batches().map(batch => "{batch.count.with_commas()} of {svg.number(batch.length)} mm")
+  "Strings: {batches.join(", ")}."
+}
+
 fn grams(weight: Weight) -> Text {
   tenths = (weight + balance.gram / 20) / (balance.gram / 10)
   "{tenths / 10}.{tenths % 10}"

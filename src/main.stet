@@ -19,7 +19,7 @@ data Options {
   out: cli.File,  // the folder for the drawings
   sheet_weight: balance.GramsPerSquareMetre,  // in grams per square metre
   string_weight: balance.MilligramsPerMetre = 200,  // in milligrams per metre
-  string_step: StringStep?,  // make every string's length a multiple of this
+  string_step: StringStep?,  // make each string's length a multiple of this, and count them
   text_size: TextSize = 12,  // the size of the names' lettering
   gap: Gap = 10,  // the least room between branches as they turn
   sheet_width: SheetWidth?,  // how wide the parts may be laid out (600 by default)
@@ -66,12 +66,19 @@ fn run(options: Options) {
   (outline, source) = read_outline(options.outline.path())
   members = hierarchy.parse(outline)
 
-  if options.bed is some(bed) {
-    save_for_bed(design.for_bed(members, options.settings(), bed), bed, folder, source)
+  plan = if options.bed is some(bed) {
+    design.for_bed(members, options.settings(), bed)
   } else {
-    width = options.sheet_width else default_sheet_width
-    save_on_one_sheet(design.for_hierarchy(members, options.settings()), width, folder, source)
+    design.for_hierarchy(members, options.settings())
   }
+
+  if options.bed is some(bed) {
+    save_for_bed(plan, bed, folder, source)
+  } else {
+    save_on_one_sheet(plan, options.sheet_width else default_sheet_width, folder, source)
+  }
+
+  if options.string_step is not none { Console.print(diagram.string_counts(plan.mobile)) }
 }
 
 fn save_on_one_sheet(plan: Design, width: SheetWidth, folder: Path, source: io.Stat?) {

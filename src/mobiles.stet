@@ -67,6 +67,24 @@ pub fn Mobile.boxes(self) -> List<Bounds> {
   @parts.map(part => geometry.bounds(part.shape.outline()))
 }
 
+// The strings that have one length, which can be cut together.
+pub data Batch { length: Int, count: Int }
+
+pub fn Mobile.batches(self) -> List<Batch> {
+  // Each string is in the batch for its length, and a batch counts just those strings.
+  claim every cord in @cords { result.any(batch => batch.length == cord.length) }
+  claim every batch in result {
+    batch.count > 0 and batch.count == @cords.count(cord => cord.length == batch.length)
+  }
+
+  // The shortest comes first, and no length comes twice.
+  claim every at in 1..result.size { result[at - 1].length < result[at].length }
+
+  var lengths = @cords.map(cord => cord.length).sorted()
+  lengths.dedup()
+  lengths.map(length => Batch { length, count: @cords.count(cord => cord.length == length) })
+}
+
 pub fn Mobile.new(kind: Kind, shape: Shape) -> Mobile {
   claim result.parts.map(part => part.kind) == [kind]
   claim result.pieces() == [Piece { kind, parent: none }]
