@@ -207,8 +207,21 @@ class Mobile:
         return weight, [own] + [(t, b, abs(x) + r) for x, solids in row for t, b, r in solids]
 
 
+def check_step(lines, mobile, step):
+    """`lines` is what's printed after the first two."""
+    if step is None:
+        assert lines == []
+        return
+
+    assert all(length % step == 0 for length in mobile.lengths.values())
+    counts = sorted(collections.Counter(mobile.lengths.values()).items())
+    assert lines == ["Strings: " + ", ".join(f"{n:,} of {length} mm" for length, n in counts) + "."]
+
+
 def check_report(process, mobile, options):
-    numbers = [float(n.replace(",", "")) for n in re.findall(r"\d[\d,]*\.?\d*", process.stdout)]
+    summary, saved, *rest = process.stdout.splitlines()
+    check_step(rest, mobile, options.get("string-step"))
+    numbers = [float(n.replace(",", "")) for n in re.findall(r"\d[\d,]*\.?\d*", summary + saved)]
     tags, arms, strings, grams, width, height, *count, sheet_width, sheet_height = numbers
     kinds = collections.Counter(part.kind for part in mobile.parts)
     assert (tags, arms, strings) == (kinds["tag"], kinds["arm"], len(mobile.lengths))
@@ -272,6 +285,18 @@ check(random_parents(200), SMALL_AND_CLOSE)
 # A short branch beside a long one puts the pivot low on the arch, near one end.
 for given in [{"sheet-weight": 600}, SMALL_AND_CLOSE, LARGE_AND_WIDE]:
     check([None] * 12 + list(range(11, 150)), given)
+
+# Rounded strings put parts at any height, and a long chain would add up an error in that.
+for step in [1, 2, 7, 10, 25, 50]:
+    given = HEAVY_STRING | {"string-step": step}
+    check([None] + list(range(60)), given)
+    check([None] + [0] * 30, given | {"sheet-width": 300})
+    check([None] + [0] * 30, given | {"bed": "300x200"})
+    check(random_parents(55), given | {"bed": "600x400"})
+    check(random_parents(34), SMALL_AND_CLOSE | {"string-step": step})
+    check(random_parents(21), LARGE_AND_WIDE | {"string-step": step})
+check([None] * 150, HEAVY_STRING | {"string-step": 13})
+check(random_parents(2000), HEAVY_STRING | {"string-step": 50})
 
 # With a bed, most of these need tiers. The one without has to clear away their sheets.
 for bed in ["600x400", "300x200", "10000x100"]:
