@@ -4,6 +4,11 @@ part of branches
 pub spec fn is_sound(branch: Branch, children: [Branch], settings: Settings) -> Bool {
   balances(branch.shape, branch.ties, children, branch.weight, settings.materials)
     and has_room(branch, children, settings.gap)
+    and every tie in branch.ties { is_in_steps(tie.length, settings) }
+}
+
+pub spec fn is_in_steps(length: Int, settings: Settings) -> Bool {
+  if settings.string_step is some(step) { length % step == 0 }
 }
 
 // What a child adds to its parent's branch: its weight and its string's, less the hole for that.
@@ -38,11 +43,11 @@ pub spec fn reach(child: Branch, tie: Tie, y: Int) -> Int {
 }
 
 // How far below its parent's top a child's branch ends.
-pub spec fn depth(child: Branch, tie: Tie) -> Int { drop(child, tie) + child.sweep.height() }
+pub spec fn depth(child: Branch, tie: Tie) -> Int { drop(child, tie) + child.sweep.depth() }
 
 // The sweep takes in the part, and the gap below it.
 pub spec fn sweeps_part(sweep: Sweep, shape: Shape, gap: Int) -> Bool {
-  shape.height() + gap <= sweep.height()
+  shape.height() + gap <= sweep.depth()
     and every y in 0..shape.height() + gap { sweep.radius_at(y) >= shape.radius() }
 }
 
@@ -54,7 +59,7 @@ pub spec fn hangs_below(shape: Shape, child: Branch, tie: Tie, gap: Int) -> Bool
 
 // The sweep takes in the child's string and its whole branch, as they swing round `axis`.
 pub spec fn sweeps_child(sweep: Sweep, axis: Int, child: Branch, tie: Tie) -> Bool {
-  depth(child, tie) <= sweep.height() and every y in 0..depth(child, tie) {
+  depth(child, tie) <= sweep.depth() and every y in 0..depth(child, tie) {
     sweep.radius_at(y) >= (tie.hole.x - axis).abs() + reach(child, tie, y)
   }
 }

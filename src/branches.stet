@@ -105,6 +105,13 @@ fn first_layer_below(height: Int, settings: Settings) -> Size {
 // Returns the shortest string that puts the branch's top at this layer or below it, and how far
 // below it that is.
 fn Branch.tied_to(self, hole: Point, layer: Size, step: Step?) -> (Tie, Length) {
+  claim result.0.hole == hole and drop(self, result.0) == layer * sweeps.layer_height + result.1
+  claim if step is some(multiple) {
+    result.0.length % multiple == 0 and result.1 < multiple
+  } else {
+    result.1 == 0
+  }
+
   least = layer * sweeps.layer_height + @shape.top_hole().y - hole.y
   length = if step is some(multiple) { least.round_up(multiple) } else { least }
   (Tie { hole, length }, length - least)
@@ -187,6 +194,27 @@ data HungRow {
 // Rounding a string lowers its child, which may then need more room. That moves the holes along the
 // arch, which changes the rounding again. The row only ever spreads, so this comes to rest.
 fn hang_row(children: [Branch], row: [Slot], slots: [Size], settings: Settings) -> HungRow {
+  proved require slots.size == row.size and row.size == children.size
+  proved require every child, at in slots { at < row.size and row[at].child == child }
+  claim result.lowered.size == row.size and result.places.size == row.size
+  claim result.ties.size == row.size
+  claim result.first_layer == first_layer_below(result.bar.height(), settings)
+  claim every right in 0..row.size {
+    every left in 0..right {
+      sweeps.are_apart(
+        result.lowered[left],
+        result.lowered[right],
+        result.places[right] - result.places[left],
+        settings.gap,
+      )
+    }
+  }
+
+  claim every i, tie in result.ties {
+    is_tied_at(result.bar, result.places[slots[i]], tie, settings)
+      and is_placed(children[i], tie, result.lowered[slots[i]], result.first_layer)
+  }
+
   var distances: List<Length> = row.map(slot => slot.drop * sweeps.layer_height)
   var earlier: List<Int>? = none
   loop {
@@ -195,12 +223,20 @@ fn hang_row(children: [Branch], row: [Slot], slots: [Size], settings: Settings) 
     bar = Bar { span: places[places.size - 1] }
     first_layer = first_layer_below(bar.height(), settings)
 
+    spec spaced_for = distances
     var ties = List<Tie>(), has_moved = false
     ties.reserve(row.size)
     for number, at in slots {
-      (hole, drop) = (bar.hole(places[at]), row[at].drop)
-      (tie, rounding) = children[number].tied_to(hole, first_layer + drop, settings.string_step)
-      distance = drop * sweeps.layer_height + rounding
+      invariant ties.size == number
+      invariant if not has_moved { distances == spaced_for }
+      invariant every i, tie in ties {
+        is_tied_at(bar, places[slots[i]], tie, settings)
+          and if not has_moved { is_placed(children[i], tie, lowered[slots[i]], first_layer) }
+      }
+
+      (hole, layers) = (bar.hole(places[at]), row[at].drop)
+      (tie, rounding) = children[number].tied_to(hole, first_layer + layers, settings.string_step)
+      distance = layers * sweeps.layer_height + rounding
       if distance != distances[at] { has_moved = true }
       distances[at] = distance
       ties.push(tie)

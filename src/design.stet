@@ -64,6 +64,12 @@ spec fn is_laid_out(fittings: [Fitting], all_pieces: [Piece], settings: Settings
     }
 }
 
+spec fn has_round_strings(mobile: Mobile, settings: Settings) -> Bool {
+  if settings.string_step is some(step) {
+    every cord in mobile.cords { cord.length > 0 and cord.length % step == 0 }
+  }
+}
+
 pub fn for_hierarchy(members: [Member], settings: Settings) -> Design {
   // There's one tag for each name, and no other tag.
   claim pieces.labels(result.mobile.parts.map(part => part.kind))
@@ -84,6 +90,9 @@ pub fn for_hierarchy(members: [Member], settings: Settings) -> Design {
 
   // However the branches turn, the gap is kept between any two parts or strings that aren't tied.
   claim physics.turns_freely(result.mobile, settings.gap)
+
+  // If there's a step, every string is a whole number of steps long.
+  claim has_round_strings(result.mobile, settings)
 
   all_pieces = pieces.for_hierarchy(members)
   finish(all_pieces, most_compact(all_pieces, settings), settings)
@@ -108,6 +117,7 @@ pub fn for_bed(members: [Member], settings: Settings, bed: Bed) -> Design {
   }
 
   claim if succeeds { physics.turns_freely(result.mobile, settings.gap) }
+  claim if succeeds { has_round_strings(result.mobile, settings) }
 
   families = hierarchy.families(members)
   for at, member in members {
@@ -138,10 +148,17 @@ fn finish(all_pieces: [Piece], layout: Layout, settings: Settings) -> Design {
   claim physics.hangs_level(result.mobile, settings.materials)
   claim result.weight == physics.weight_from(result.mobile, 0, settings.materials)
   claim physics.turns_freely(result.mobile, settings.gap)
+  claim has_round_strings(result.mobile, settings)
 
   mobile = assemble(all_pieces, layout.fittings)
   proof level_from(mobile, layout.fittings, all_pieces, settings, 0)
   proof has_room_to_turn(mobile, layout.fittings, all_pieces, settings)
+  prove every at, cord in mobile.cords {
+    cord.length > 0 and branches.is_in_steps(cord.length, settings)
+  } by {
+    string_is_round(mobile, layout.fittings, all_pieces, settings, at + 1)
+  }
+
   Design {
     mobile,
     width: layout.whole.sweep.width(),

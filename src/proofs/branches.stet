@@ -6,8 +6,15 @@ spec fn is_placed(child: Branch, tie: Tie, lowered: Sweep, first_layer: Int) -> 
   top = first_layer * sweeps.layer_height
   lowered.radii.size > 0
     and drop(child, tie) >= top
-    and depth(child, tie) == top + lowered.height()
-    and every y in 0..depth(child, tie) { reach(child, tie, y) == lowered.radius_at(y - top) }
+    and depth(child, tie) == top + lowered.depth()
+    and every y in 0..depth(child, tie) { reach(child, tie, y) <= lowered.radius_at(y - top) }
+}
+
+// The string starts on the bar at `x`, and its length suits the step.
+spec fn is_tied_at(bar: Bar, x: Int, tie: Tie, settings: Settings) -> Bool {
+  tie.hole.x == x
+    and (if 0 <= x <= bar.span { 0 <= tie.hole.y <= bar.exact_height() })
+    and is_in_steps(tie.length, settings)
 }
 
 proof fn child_is_swept(

@@ -151,3 +151,23 @@ proof fn level_from(
       <= fittings[first].branch.weight
   }
 }
+
+// The string above the part at `at` has the length of one of its parent's ties.
+proof fn string_is_round(
+  mobile: Mobile,
+  fittings: [Fitting],
+  all_pieces: [Piece],
+  settings: Settings,
+  at: Int,
+) {
+  require is_built(mobile, fittings, all_pieces, settings) and 1 <= at < mobile.parts.size
+
+  spec cord = mobile.cords[at - 1]
+  claim cord.length > 0 and branches.is_in_steps(cord.length, settings)
+
+  spec upper = fittings[cord.upper]
+  spec place = pieces.count_below(all_pieces[..at], cord.upper)
+  prove is_sound(upper, settings)
+  prove cord.length == upper.ties[place].length
+  prove branches.hangs_below(upper.shape, upper.children[place], upper.ties[place], settings.gap)
+}

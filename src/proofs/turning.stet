@@ -15,7 +15,7 @@ spec fn is_swept(mobile: Mobile, swept: [Sweep], at: Int, y: Int, radius: Int) -
 
   top = mobile.parts[at].origin.y
   swept.get(at) is some(sweep)
-    and ceiling(mobile, at) <= y < top + sweep.height()
+    and ceiling(mobile, at) <= y < top + sweep.depth()
     and radius <= sweep.radius_at(y - top)
 }
 
@@ -33,8 +33,8 @@ spec fn is_nested(mobile: Mobile, swept: [Sweep], at: Int, gap: Int) -> Bool {
   above = ceiling(mobile, at)
   above <= cord.start.y <= floor(mobile, cord.upper)
     and floor(mobile, cord.upper) + gap <= top
-    and top + swept[at].height() <= above + swept[cord.upper].height()
-    and every y in above..top + swept[at].height() {
+    and top + swept[at].depth() <= above + swept[cord.upper].depth()
+    and every y in above..top + swept[at].depth() {
       swept[cord.upper].radius_at(y - above)
         >= physics.offset(mobile, cord).abs() + swept[at].radius_at(y - top)
     }
@@ -47,7 +47,7 @@ spec fn are_spaced(mobile: Mobile, swept: [Sweep], a: Int, b: Int, gap: Int) -> 
     and swept.size == mobile.parts.size
 
   (a_top, b_top) = (mobile.parts[a].origin.y, mobile.parts[b].origin.y)
-  every y in ceiling(mobile, a)..min(a_top + swept[a].height(), b_top + swept[b].height()) {
+  every y in ceiling(mobile, a)..min(a_top + swept[a].depth(), b_top + swept[b].depth()) {
     swept[a].radius_at(y - a_top) + gap + swept[b].radius_at(y - b_top)
       <= (mobile.cords[a - 1].start.x - mobile.cords[b - 1].start.x).abs()
   }
