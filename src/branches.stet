@@ -156,9 +156,7 @@ pub fn from_arm(children: [Branch], row: [Slot], settings: Settings) -> Branch {
   HungRow { bar, first_layer, lowered, places, ties } = hang_row(children, row, slots, settings)
   (arm, weight) = balance_arm(bar, children, ties, settings.materials)
   sweep = sweep_of_arm(arm, lowered, places, first_layer, settings.gap)
-  prove every i, child in children { sweeps_child(sweep, arm.pivot, child, ties[i]) } by {
-    child_is_swept(sweep, arm.pivot, child, ties[i], lowered[slots[i]], first_layer)
-  }
+  prove every i, child in children { sweeps_child(sweep, arm.pivot, child, ties[i]) }
 
   prove every a in 0..ties.size {
     every b in 0..ties.size {

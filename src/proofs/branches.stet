@@ -17,23 +17,6 @@ spec fn is_tied_at(bar: Bar, x: Int, tie: Tie, settings: Settings) -> Bool {
     and is_in_steps(tie.length, settings)
 }
 
-proof fn child_is_swept(
-  sweep: Sweep,
-  axis: Int,
-  child: Branch,
-  tie: Tie,
-  lowered: Sweep,
-  first_layer: Size,
-) {
-  spec offset = (tie.hole.x - axis).abs()
-
-  require is_placed(child, tie, lowered, first_layer)
-  require sweeps.covers(sweep, lowered, first_layer, offset)
-  require every layer in 0..first_layer { sweep.radii[layer] >= offset }
-
-  claim sweeps_child(sweep, axis, child, tie)
-}
-
 proof fn children_stay_apart(
   a: Branch,
   a_tie: Tie,

@@ -169,5 +169,4 @@ proof fn string_is_round(
   spec place = pieces.count_below(all_pieces[..at], cord.upper)
   prove is_sound(upper, settings)
   prove cord.length == upper.ties[place].length
-  prove branches.hangs_below(upper.shape, upper.children[place], upper.ties[place], settings.gap)
 }

@@ -87,8 +87,6 @@ proof fn child_is_nested(
   prove is_sound(upper, settings) and is_sound(fittings[at], settings)
   prove upper.children.get(place) == child
   spec tie = upper.ties[place]
-  spec above = ceiling(mobile, at)
-  prove mobile.parts[at].origin.y == above + branches.drop(child, tie)
   prove branches.sweeps_child(upper.branch.sweep, upper.shape.axis(), child, tie)
 }
 
