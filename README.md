@@ -27,6 +27,7 @@ Give it that outline (or `-` for standard input), and your sheet's weight in gra
 | Option | Default | |
 |-|-|-|
 | `--string-weight MG` | 200 | milligrams per metre. The default is about 0.5 mm nylon line |
+| `--string-step MM` | | makes every string's length a multiple of this, from 1 to 50 |
 | `--text-size MM` | 12 | the size of the names, which sets the size of the tags |
 | `--gap MM` | 10 | the least room between branches as they turn |
 | `--sheet-width MM` | 600 | how wide parts.svg is laid out. A longer arm widens it, with a warning |
@@ -34,7 +35,8 @@ Give it that outline (or `-` for standard input), and your sheet's weight in gra
 
 It exits with 1 for a mistake in the outline or a mobile that won't fit the bed, and with 2 for a bad
 option or a file that it can't read or save. A thousand names take a second or two. With `--bed` they
-take up to about four, or ten with the largest text and gap.
+take up to about four, or ten with the largest text and gap. With `--string-step`, allow up to five
+times as long.
 
 Every run removes any parts.svg or parts-N.svg that this program drew and that the run doesn't write,
 so that nobody cuts a sheet from another mobile. To keep one, rename it.
@@ -58,6 +60,21 @@ makes it taller, so look at the height before you cut: 300 children on a 300x200
 A tag that's too large for the bed is refused, and so are children for whom no way to hang is found.
 **The search may miss a way that exists.** A smaller `--text-size` or `--gap` makes it easier.
 
+## Cutting strings in batches
+With `--string-step`, every string is a whole multiple of the step, between the centres of its holes.
+A third line counts the strings of each length, so with a step of 10 you can cut them in batches on a
+board with a peg every 10 mm. It works with `--bed` and with `--sheet-width`.
+
+    $ out/mobile examples/family.txt --sheet-weight 1800 --out tmp/family --string-step 10
+    14 tags, 5 arms and 19 strings weigh 52.7 g, and turn in a space 189 mm across and 600 mm high.
+    Saved assembly.svg, and parts.svg at 583 by 96 mm.
+    Strings: 12 of 30 mm, 2 of 40 mm, 3 of 80 mm, 1 of 90 mm, 1 of 140 mm.
+
+A string from the ring or a tag straight down to a tag is just rounded up. The rest of the mobile is
+designed for the new lengths, so **cut the parts and the strings from the same run.** A step of 10
+typically needs a tenth more room, as width times height, and a step of 50 about half as much again.
+A step of 1 gives the usual mobile, with the count.
+
 ## What's proved
 These hold of every finished design, whatever the names, the options and the search's choices.
 src/physics.stet says what the first two mean.
@@ -74,11 +91,13 @@ src/physics.stet says what the first two mean.
   number. Those holes are where the string starts and ends.
 - **With `--bed`, every part has one place, on one sheet.** Its whole outline is at least 3 mm from
   that sheet's edges and from every other part there.
+- **With `--string-step`, every string is a whole multiple of the step.** The count has each string
+  once, under its own length, with the shortest first.
 
-The proofs start at the list of names and end at the design and its places, before they're drawn. They
-take each part's own area and centre of weight, and each tag's size and lettering, from the program's
-formulas. They treat parts as flat and strings as plumb lines, and don't show that a run finishes, or
-that a way is found to fit a bed.
+The proofs start at the list of names and end at the design, its places and its count of strings,
+before they're drawn or printed. They take each part's own area and centre of weight, and each tag's
+size and lettering, from the program's formulas. They treat parts as flat and strings as plumb lines,
+and don't show that a run finishes, or that a way is found to fit a bed.
 
 ## What's checked on every run
 The proofs rely on these, and the program would stop before saving if one failed: every branch has
@@ -103,5 +122,7 @@ hole, and every part is small enough for the bed.
   time leaves a diagram beside another mobile's sheet.
 - That a mobile which fits the bed is kept, that tiers are compact, that a refusal gives the right
   line, that no sheet is empty, and that no part's bounding box would have fitted an earlier sheet.
+- That with `--string-step` a string between tags is its usual length rounded up, that a step of 1
+  changes no drawing, that the printed count matches the diagram, and that the mobile stays compact.
 - That the search saves room, and without `--bed` never does worse than level strings in the outline's
   order. It doesn't promise the smallest mobile.

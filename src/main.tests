@@ -209,11 +209,11 @@ const readme: [u8] = embed "../README.md"
 const family_example: [u8] = embed "../examples/family.txt"
 
 test "the example prints what README.md says" with scenarios {
-  bed = each("", "--bed 200x150")
+  (option, line_count) = each(("", 2), ("--bed 200x150", 2), ("--string-step 10", 3))
   with_tool(() => {
     printed =
-      run_command("- --sheet-weight 1800 --out out {bed}", input: family_example).stdout.lines()
-    expect printed.size == 2 and printed.all(line => readme.contains(line))
+      run_command("- --sheet-weight 1800 --out out {option}", input: family_example).stdout.lines()
+    expect printed.size == line_count and printed.all(line => readme.contains(line))
   })
 }
 
