@@ -82,11 +82,10 @@ src/physics.stet says what the first two mean.
   weight of the part and all that's below it, with every string counted and every hole cut out. The
   total weight is right too.
 - **Branches have room to turn.** However the arms turn, any two parts are at least the gap apart, and
-  so are a string and any part that it isn't tied to. Each part's outline is within the space that's
-  allowed for it.
+  so are a string and any part that it isn't tied to. That's measured from the parts' whole outlines.
 - **Every name that was read has one tag,** which was made for that name, and there's no other tag.
-  It hangs from its parent's tag, or from the ring, with only arms between them. Without `--bed`
-  there's at most one.
+  It hangs from its parent's tag, or from the ring if it's a top name, with only arms between them.
+  Without `--bed`, at most one arm comes between them.
 - **Each string number is on exactly two holes, on two different parts,** and no hole has another
   number. Those holes are where the string starts and ends.
 - **With `--bed`, every part has one place, on one sheet.** Its whole outline is at least 3 mm from
@@ -96,8 +95,9 @@ src/physics.stet says what the first two mean.
 
 The proofs start at the list of names and end at the design, its places and its count of strings,
 before they're drawn or printed. They take each part's own area and centre of weight, and each tag's
-size and lettering, from the program's formulas. They treat parts as flat and strings as plumb lines,
-and don't show that a run finishes, or that a way is found to fit a bed.
+size and lettering, from the program's formulas. They treat parts as flat, and strings as plumb lines
+with no knots. They don't show that the mobile is compact or fits the width and height that are
+printed, that a run finishes, or that a way is found to fit a bed.
 
 ## What's checked on every run
 The proofs rely on these, and the program would stop before saving if one failed: every branch has
