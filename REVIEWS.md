@@ -55,3 +55,63 @@ README.md or NOTES.md allows each of these, but they could hurt a user. All use 
 4. **Large runs can take longer than README.md says,** which is about 4 s for a thousand names with
    `--bed`. On 600x400, one family of 1,000 took 6 s, and 40 generations of 25 took 10 s, or 25 s with
    a step of 10. These times are from `stet build`, and not from a release.
+
+## 2027-01-09, at 803f52e (a second look at the same code)
+One new bug was found, in the lettering. The bug in the review above is still there.
+
+### What was tried
+- Lettering as Chromium draws it: the order of right-to-left text, and the ink of joined letters,
+  piles of marks, flags and joined emoji. With every allowed character, both drawings were valid XML.
+- 800 families at the ends of the options' ranges, such as 1 g sheet with 100 g string. The 705 that
+  weren't refused for their bed passed test/rebuild.py's model, and no two strings' numbers overlapped.
+- 600 families with their siblings shuffled, a smaller gap, and four beds. No bed was refused when a
+  smaller one fitted.
+- Paths that aren't UTF-8, dangling, looped and hard links, a folder named like a drawing, one output
+  folder inside another, sheets cut short, a limit on file size, and other people's files in the folder.
+- Outlines that are cut short, repeated or in UTF-16, and odd ways to write the options.
+- Nine shapes of 300 to 1,000 names, timed in a release.
+- Not tried: a cutter's own software, Chinese or Indic fonts, and read-only drawings, since the runs
+  were made as root.
+
+### Bugs
+**1. Hebrew and Arabic tags are engraved out of order if a line begins with a number or ends with
+punctuation.** That takes in ordinary dates, initials, and names such as George in Hebrew.
+
+    $ cat names.txt
+    ג'ורג' | 3 במאי 1950
+      أحمد | 3 مايو 1950
+    $ mobile names.txt -w 1800 -o o
+
+- Right: read from the right, both captions say "3 May 1950", and the first name ends with its
+  apostrophe, on the left. A tag has to spell its name. The diagram's list does show that name so.
+- Seen: it exits with 0, with no warning. In Chromium, in both parts.svg and assembly.svg, both captions
+  read "May 1950 3" from the right, and the apostrophe is on the right, before the name's first letter.
+  So the tag and the list spell the name differently. The full stop in `محمد ع.` moves in the same way.
+
+### For the owner to decide
+README.md or NOTES.md allows each of these, or names the gap. All use `-w 1800`.
+1. **A user's own file can be lost without a warning.** Another project's parts.svg or assembly.svg in
+   the output folder is replaced, and so is its parts-1.svg with `--bed`. README.md says to rename a
+   sheet to keep it, but one that's renamed to parts-2027.svg is removed by the next run.
+2. **An Arabic vowel mark can cross the cut line.** With `--text-size 50`, the top mark of `أُسَامَة`
+   is 3.7 mm above its tag, in DejaVu Sans. At 30 it's just inside. That breaks rule 5 of NOTES.md,
+   though README.md says that piles of marks aren't measured.
+3. **Hebrew and Arabic tags can be 2.5 to 3 times as wide as their lettering,** and be refused for it.
+   With `--text-size 35 --bed 300x200`, `רבינוביץ` is refused, since its tag is 310 mm wide. Its
+   lettering is 118 mm wide, and `Rabinovich` fits.
+4. **The order of siblings can cost a third more room,** though the search is free to reorder them.
+   Among four orders of a family, the worst typically needed 4% more than the best. These eight names
+   need 199 by 315 mm on the left, and 153 by 310 mm on the right.
+
+       Eleanor              Eleanor
+        Li Hale              Li Hale
+         Sam | 1950           Isla | 1950
+         Isla | 1950          Sam | 1950
+        Isla Hale            Isla Hale
+         Daniel Hale          Ada | 1950
+         Zoë                  Daniel Hale
+         Ada | 1950           Zoë
+
+5. **A release can be slower than README.md says too.** A thousand top names with captions took 5 s on
+   600x400. With the largest text and gap on 3000x1500 they took 19 s, where it says ten, and 46 s with
+   a step of 50.
