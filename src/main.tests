@@ -421,3 +421,23 @@ test "the help describes the string step" with scenarios {
     expect run_command("--help").stdout.contains("--string-step MM")
   })
 }
+
+const my_box = "<svg xmlns=\"http://www.w3.org/2000/svg\"><title>My box</title></svg>\n"
+
+test "another project's drawing isn't replaced" with scenarios {
+  (name, arguments) = each(
+    ("parts.svg", "family"),
+    ("assembly.svg", "- --bed 600x400"),
+    ("parts-1.svg", "family --bed 600x400"),
+  )
+  with_tool(() => {
+    write_file("out/{name}", my_box)
+    expect run_command("{arguments} -o out -w 1800", input: "Ada\n  Theo\n") == CommandResult {
+      exit_code: 2,
+      stderr: "mobile: {name} doesn't have the title that this program gives it, so it wasn't "
+        + "replaced. Move it, or choose another folder\n",
+    }
+
+    expect saved("out/{name}") == my_box
+  })
+}
