@@ -4,13 +4,14 @@ import system { FakeDisk }
 with Fs, Disk, FileInfo, FileControl = FakeDisk.new()
 
 const title = "<title>Parts of a mobile: cut red, engrave black</title>"
+const diagram_title = "<title>Assembly diagram of a mobile</title>"
 
 // Saves a mobile in out/. With no count, its parts are in parts.svg.
 fn save_mobile(mobile: Str, count: Size? = none) {
   save("out", sheets_of(mobile, count), diagram_of(mobile))
 }
 
-fn diagram_of(mobile: Str) -> Text { "<svg>{mobile}</svg>" }
+fn diagram_of(mobile: Str) -> Text { "<svg>{diagram_title}{mobile}</svg>" }
 
 fn sheets_of(mobile: Str, count: Size?) -> List<Drawing> {
   text = "<svg>{title}{mobile}</svg>"
@@ -126,4 +127,76 @@ test "a private drawing stays private" {
     expect file_details.metadata("out/{name}", follow: false)?.mode
       == if name == private { 0o600 } else { 0o644 }
   }
+}
+
+// What this program would use a name for, or has drawn in a file.
+type Use = sheet | diagram | nothing
+
+table Name | text: Str        | use: Use {
+  assembly | "assembly.svg"   | :diagram
+  parts    | "parts.svg"      | :sheet
+  first    | "parts-1.svg"    | :sheet
+  second   | "parts-2.svg"    | :sheet
+  year     | "parts-2027.svg" | :sheet
+  renamed  | "hale-2027.svg"  | :nothing
+  notes    | "notes.txt"      | :nothing
+}
+
+table Contents   | text: Str                          | use: Use {
+  sheet          | "<svg>{title}</svg>"               | :sheet
+  resaved_sheet  | "<?xml?><!-- <a> --><svg><defs><g/></defs>{title}</svg>" | :sheet
+  diagram        | "<svg>{diagram_title}</svg>"       | :diagram
+  empty          | ""                                 | :nothing
+  blank          | "\n"                               | :nothing
+  names          | "Ann\n  Bo\n"                      | :nothing
+  untitled       | "<svg></svg>"                      | :nothing
+  other_title    | "<svg><title>My box</title></svg>" | :nothing
+  pasted_sheet   | "<svg><g>{title}</g></svg>"        | :nothing
+  pasted_diagram | "<svg><svg>{diagram_title}</svg><title>Poster</title></svg>" | :nothing
+  commented      | "<svg><!-- {title} --><title>My box</title></svg>" | :nothing
+}
+
+type Source = pipe | file(Name)
+
+// Fills out/ with these files, and expects a save to cost the user none of their own.
+fn expect_no_loss(files: Map<Name, Contents>, source: Source, count: Size?) {
+  io.make_folders("out")
+  io.save("family", "Ann")
+  for name, contents in files { io.save("out/{name.text}", contents.text) }
+  outline = match source {
+    :pipe => none
+    :file(name) => io.stat("out/{name.text}") else io.stat("family")
+  }
+
+  var expected = all_drawings("new", count), is_refused = false
+  written = expected.map(drawing => drawing.name)
+  for name, contents in files {
+    is_ours = name.use is not :nothing and name.use == contents.use
+    if is_ours or written.has(name.text) {
+      if source == :file(name) or not (is_ours or contents is :empty) { is_refused = true }
+    } else {
+      expected.push(Drawing { name: name.text, text: contents.text })
+    }
+  }
+
+  before = files_in("out")
+  save("out", sheets_of("new", count), diagram_of("new"), outline) catch _ {
+    expect is_refused and files_in("out") == before
+    return
+  }
+
+  expect not is_refused and files_in("out") == expected.sorted_by(drawing => drawing.name[..])
+}
+
+test "a save never costs the user a file, whatever its name and contents" {
+  name = each(Name.all)
+  files = Map.of_pairs([(name, each(Contents.all))])
+  expect_no_loss(files, each(Source.pipe, :file(name), :file(:notes)), each(none, 1))
+}
+
+test "a save never costs the user a file, whatever else is in the folder" (
+  files: List<(Name, Contents)>,
+  source: Source,
+) {
+  expect_no_loss(Map.of_pairs(files), source, each(none, 2))
 }
