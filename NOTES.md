@@ -15,6 +15,8 @@ None.
 8. The folder never has a diagram beside a sheet that this program drew for another mobile.
 9. With `--string-step`, every string is a whole multiple of the step.
 10. The line that counts the strings has each one once, at the length that the diagram gives it.
+11. A run never changes or removes the outline, or a file that this program didn't write, except an
+    empty file with a drawing's name.
 
 ## Other rules
 - The sheet's weight is in grams per square metre, and arms and tags are cut from the same sheet.
@@ -56,8 +58,10 @@ None.
 - A parts-N.svg that can't be read, or that's a link out of the folder, stops the run with 2, since it
   might be another mobile's sheet. So does an outline that's itself a leftover sheet. An outline that
   only quotes the title just stays.
-- Earlier drawings in the folder are replaced or removed, but the outline never is. Piped text could
-  have come from any file, so then only an SVG or an empty file may go.
+- A drawing's title is its first, not counting any in a comment or a group. So a drawing that has a
+  sheet pasted into it is someone else's. A file with only white space isn't empty.
+- The outline is reported before anyone else's file. Piped text could have come from any file, so then
+  one that's in the way and isn't an SVG is reported as perhaps the outline.
 - A full disk, or a drawing to replace or remove that's read-only or a link, stops the run with every
   drawing unchanged. A drawing that's replaced keeps its permissions.
 - A run that's cut short may leave sheets with no diagram, but never with the wrong one. It may also

@@ -38,8 +38,13 @@ option or a file that it can't read or save. A thousand names take a second or t
 take up to about four, or ten with the largest text and gap. With `--string-step`, allow up to five
 times as long.
 
-Every run removes any parts.svg or parts-N.svg that this program drew and that the run doesn't write,
-so that nobody cuts a sheet from another mobile. To keep one, rename it.
+A run replaces an assembly.svg, parts.svg or parts-N.svg only if it's empty, or has the title that
+this program gives that kind of drawing. If it would have to replace any other file, or the outline,
+it exits with 2 and changes nothing. It also removes any parts.svg or parts-N.svg with that title that
+it doesn't write, so that nobody cuts a sheet from another mobile.
+
+**To keep a drawing, even one that you've edited, move it or give it a safe name.** N is any number
+from 1, so parts-2027.svg isn't safe. Every other name is, such as hale-2027.svg or parts-2027-old.svg.
 
 The sheet is taken to be even, stiff and thin, so widen `--gap` for thick stock. Knots, engraving and
 the cutter's kerf aren't weighed. Tags are sized for Arial, with an estimate for letters outside

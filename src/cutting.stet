@@ -6,7 +6,7 @@ import ./mobiles { Mobile }
 import ./svg
 
 // Later runs know a parts drawing by this, so changing it would leave old sheets in their folders.
-const title = "Parts of a mobile: cut red, engrave black"
+pub const title = "Parts of a mobile: cut red, engrave black"
 
 // The sheets are all the same size, and each part has a place on one.
 pub data Sheets { width: Int, height: Int, places: List<Place> }
@@ -64,18 +64,6 @@ pub fn draw(mobile: Mobile, sheets: Sheets, sheet: Size) -> Text {
 
   svg.document(title, sheets.width, sheets.height, groups)
 }
-
-// A drawing's title is its first. An editor that saves it again may give that element attributes.
-pub fn has_parts_title(contents: [u8]) -> Bool {
-  (_, some(element)) = contents.cut_bytes("<title") else return false
-  (_, some(text)) = element.cut('>') else return false
-  text.cut_bytes("</title").0.trim() == title.bytes
-}
-
-expect has_parts_title("<svg>\n<title\n  id=\"title1\">{title}</title></svg>")
-expect not has_parts_title("<svg><title>Mine</title><g><title>{title}</title></g></svg>")
-expect not has_parts_title("<svg><title>{title}, edited</title></svg>")
-expect not has_parts_title("<svg><text>{title}</text></svg>")
 
 type Width = Int where 100 <= it <= 2000
 

@@ -8,6 +8,9 @@ import ./lettering
 import ./mobiles { Cord, Mobile, Part }
 import ./svg
 
+// Later runs know a diagram by this, so changing it would stop them from replacing old ones.
+pub const title = "Assembly diagram of a mobile"
+
 const margin = 15 * mm
 const note_size = 4 * mm
 const line_height = 7 * mm
@@ -74,7 +77,7 @@ pub fn draw(plan: Design, places: [Place]? = none) -> Text {
   }
 
   height = (y + row_count * line_height + margin / 2).round_up(mm)
-  svg.document("Assembly diagram of a mobile", width, height, body)
+  svg.document(title, width, height, body)
 }
 
 fn widest(lines: [Text]) -> Int {

@@ -118,6 +118,11 @@ fn no_way(family: tiers.NoWayFound) -> Text {
   "no way was found to hang {names} from arms that fit the bed. Try a smaller --text-size or --gap"
 }
 
+fn not_ours(file: saving.NotOurs) -> Text {
+  "{file.name} doesn't have the title that this program gives it, so it wasn't replaced. "
+    + "Move it, or choose another folder"
+}
+
 fn report(exit_code: u8, message: Str) -> u8 {
   io.report(exit_code, "mobile: {system.unquoted_line(message)}")
 }
@@ -134,6 +139,7 @@ fn main() -> u8 {
       OverwritesOutline(:surely) => report(2, "a drawing would be saved over the outline")
       OverwritesOutline(:perhaps(name)) =>
         report(2, "{name} isn't a drawing, and may be the outline, so it wasn't replaced")
+      saving.NotOurs(file) => report(2, not_ours(file))
       io.Error(e) => report(2, "{e}")
     }
   }

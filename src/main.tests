@@ -190,7 +190,8 @@ test "whatever is piped in, no outline in the folder is lost" (names: List<Text>
 test "a piped outline replaces earlier drawings, and empty files" with scenarios {
   with_tool(() => {
     write_file("parts.svg", "")
-    write_file("assembly.svg", "<?xml version=\"1.0\"?>\r\n<svg>\r\n</svg>\r\n")
+    title = "<title>Assembly diagram of a mobile</title>"
+    write_file("assembly.svg", "<?xml version=\"1.0\"?>\r\n<svg>\r\n{title}\r\n</svg>\r\n")
     for name in ["Ann", "Bo"] {
       expect run_command("- -w 1800 -o .", input: name).exit_code == 0
       expect saved("parts.svg").contains(">{name}<") and saved("assembly.svg").contains(">{name}<")

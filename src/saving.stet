@@ -1,11 +1,16 @@
-// Puts a mobile's drawings in a folder, without losing the outline or mixing up two mobiles.
+// Puts a mobile's drawings in a folder, without losing the user's files or mixing up two mobiles.
 import file_changes
 import io
 import ./cutting
+import ./diagram
+import ./svg
 
 pub data Drawing { name: Text, text: Text }
 
 pub type OverwritesOutline = surely | perhaps(name: Text)
+
+// A file that has a drawing's name, but that this program didn't draw.
+pub data NotOurs { name: Text }
 
 const diagram_name = "assembly.svg"
 const draft_prefix = ".mobile-draft-"
@@ -24,6 +29,7 @@ pub fn save(path: Path, sheets: [Drawing], assembly: Str, outline: io.Stat? = no
 
   for name in leftovers + names { protect_outline(outline, path, name) }
   for name in (leftovers + names).reversed() { check_replaceable(folder, name) }
+  for name in names { check_ours(folder, name) }
 
   remove_drafts(folder)
   replace_drawings(folder, drawings, leftovers) catch e {
@@ -53,7 +59,7 @@ fn is_earlier_sheet(outline: io.Stat?, folder: Path, name: Str) -> Bool {
 
   // An outline can quote the title without being a drawing.
   is_outline = outline is some(file) and found.is_same_file(file)
-  cutting.has_parts_title(contents) and (is_svg(contents) or not is_outline)
+  svg.has_title(contents, cutting.title) and (is_svg(contents) or not is_outline)
 }
 
 // A pipe doesn't say where its text came from, so then only an SVG or an empty file may go.
@@ -73,6 +79,13 @@ fn check_replaceable(folder: io.Folder, name: Str) {
   if folder.exists(name) {
     file_changes.with_uncommitted_file_in(folder, name, file_changes.SaveOptions {}, _ => {})
   }
+}
+
+// An empty file may be replaced too, since nothing is lost.
+fn check_ours(folder: io.Folder, name: Str) {
+  contents = folder.read(name) catch io.Error { reason: :missing, .. } { return }
+  title = if name == diagram_name { diagram.title } else { cutting.title }
+  if not (contents.is_empty() or svg.has_title(contents, title)) { fail NotOurs { name } }
 }
 
 // The diagram is the last drawing. `file_changes.save_many` won't do here, since it starts to put

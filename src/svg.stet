@@ -19,6 +19,34 @@ pub fn document(title: Str, width: Int, height: Int, body: [Html]) -> Text {
   page.xml()
 }
 
+// A drawing's title is its first, leaving out any in a comment or in a drawing that's pasted into
+// it. An editor that saves it again may put other elements first, and give this one attributes.
+pub fn has_title(contents: [u8], title: Str) -> Bool {
+  var rest = contents, depth = 0
+  while rest.cut('<').1 is some(opened) {
+    (tag, some(after)) =
+      opened.cut_bytes(if opened.starts_with("!--") { "-->" } else { ">" }) else return false
+    if tag.starts_with("title") and depth <= 1 {
+      return after.cut_bytes("</title").0.trim() == title.bytes
+    }
+
+    if tag.starts_with("/") {
+      depth -= 1
+    } else if not (tag.starts_with("!") or tag.starts_with("?") or tag.ends_with("/")) {
+      depth += 1
+    }
+
+    rest = after
+  }
+
+  false
+}
+
+expect has_title("<svg>\n<title\n  id=\"title1\">Ours</title></svg>", "Ours")
+expect not has_title("<svg><title>Mine</title><g><title>Ours</title></g></svg>", "Ours")
+expect not has_title("<svg><title>Ours, edited</title></svg>", "Ours")
+expect not has_title("<svg><text>Ours</text></svg>", "Ours")
+
 pub table Anchor | word: Str {
   start          | "start"
   middle         | "middle"

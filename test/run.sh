@@ -30,6 +30,11 @@ for name in parts.svg assembly.svg; do
   { read -r _heading; expect_refused -; } < "out/$name"
 done
 
+# Nor is a file that's no longer the outline, until it's emptied.
+message="doesn't have the title"
+expect_refused - < family
+: > out/parts.svg
+: > out/assembly.svg
 "$PROGRAM" - -w 1800 -o out < family
 grep -q '>Ann<' out/parts.svg
 
