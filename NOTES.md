@@ -17,6 +17,7 @@ None.
 10. The line that counts the strings has each one once, at the length that the diagram gives it.
 11. A run never changes or removes the outline, or a file that this program didn't write, except an
     empty file with a drawing's name.
+12. Every tag spells its name and caption in reading order, on the sheets and in the diagram.
 
 ## Other rules
 - The sheet's weight is in grams per square metre, and arms and tags are cut from the same sheet.

@@ -12,6 +12,9 @@ parent. Anything after a `|` is a smaller caption, and there may be several name
         Daniel | 1975
       Thomas | 1953
 
+Each name and each caption runs in the direction of its own first letter, on all its lines, so Hebrew
+and Arabic run from right to left. One with no letter runs from left to right.
+
 Give it that outline (or `-` for standard input), and your sheet's weight in grams per square metre.
 3 mm plywood is about 1800, and stiff card about 600.
 
@@ -119,6 +122,8 @@ hole, and every part is small enough for the bed.
   Liberation Sans, which shares Arial's widths, and of DejaVu Sans, and is skipped without those
   fonts. Emoji get the width of Noto's. Other characters and fonts, such as for Chinese or Hindi,
   aren't measured, and nor are joined letters or piles of marks.
+- That names and captions are in reading order, on the tags and in the diagram's list.
+  test/directions.py asks Chromium, and is skipped without it. No cutter's software is tried.
 - That the SVG files show the design, at full size, with red cut lines and black lettering.
   test/rebuild.py strings up mobiles from the files alone, and checks their balance, room to turn,
   room for knots, names, numbers, margins, printed summary and the sheets that the diagram names.

@@ -84,9 +84,58 @@ pub fn extent(text: Str, size: Int) -> Extent {
   Extent { baseline: size * above / 10, height: size * (above + below) / 10 }
 }
 
-// Keeps text that may run from right to left from reordering what's around it.
+pub type Direction = left_to_right | right_to_left
+
+// Text runs in the direction of its first letter.
+pub fn direction(text: Str) -> Direction {
+  first = text.char_list().first_where(c => unicode.is_letter(c)) else return :left_to_right
+  if is_right_to_left(first) { :right_to_left } else { :left_to_right }
+}
+
+// The blocks that Unicode keeps for Hebrew, Arabic and the like, and the right-to-left mark.
+fn is_right_to_left(c: Char) -> Bool {
+  match c {
+    '\u{590}'..='\u{8ff}' | '\u{200f}' | '\u{fb1d}'..='\u{fdff}' | '\u{fe70}'..='\u{fefe}' => true
+    '\u{10800}'..='\u{10fff}' | '\u{1e800}'..='\u{1efff}' => true
+    else => false
+  }
+}
+
+// Lets text run in its own direction in a longer line, without reordering what's around it.
 pub fn isolated(text: Str) -> Text {
-  if text.char_list().all(is_common) { text } else { "\u{2068}{text}\u{2069}" }
+  chars = text.char_list()
+  if chars.all(is_common) { return text }
+
+  // U+2068 leaves the direction to the viewer, which can be misled by an uncommon sign at the
+  // start.
+  (lead, _) = unicode.split_prefix_where(text, c => {
+    not unicode.is_letter(c) or unicode.category(c) is :modifier_letter
+  })
+
+  opener = match direction(text) {
+    _ if lead.char_list().all(is_common) or not chars.any(is_right_to_left) => '\u{2068}'
+    :left_to_right => '\u{2066}'
+    :right_to_left => '\u{2067}'
+  }
+
+  "{opener}{with_isolates_paired(text)}\u{2069}"
+}
+
+// Pasted text can have half of an isolate, which would pair up with the one that's put around it.
+fn with_isolates_paired(text: Str) -> Text {
+  var paired = "", open = 0
+  for c in text.chars {
+    match c {
+      '\u{2066}'..='\u{2068}' => open += 1
+      '\u{2069}' if open == 0 => continue
+      '\u{2069}' => open -= 1
+      else => {}
+    }
+
+    paired.push_char(c)
+  }
+
+  paired + "\u{2069}".repeat(open)
 }
 
 // Breaks the text at spaces. A word that's wider than `limit` gets a line to itself.

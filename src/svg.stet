@@ -3,6 +3,7 @@ import markup
 import ./geometry { Point }
 import ./lettering
 import ./mobiles { Hole, Part }
+import ./tags { Line }
 
 type Millimetres = Decimal(2)
 
@@ -92,6 +93,19 @@ pub fn number_place(part: Part, hole: Hole) -> Point {
   hole.at.plus(offset)
 }
 
+// Some viewers heed `direction` only if `unicode-bidi` is set too.
+fn tag_line(line: Line) -> Html {
+  if line.direction is :left_to_right {
+    return text(line.text, Point { x: 0, y: line.baseline }, line.size, :middle)
+  }
+
+  (y, size) = (number(line.baseline), number(line.size))
+  """
+    <text x="0" y="{y}" font-size="{size}" text-anchor="middle" direction="rtl" unicode-bidi="embed">{line.text}</text>
+
+    """
+}
+
 // The number of each hole, and then the name if there is one.
 pub fn engraving(part: Part) -> List<Html> {
   var texts = part.holes.map(hole => {
@@ -99,9 +113,7 @@ pub fn engraving(part: Part) -> List<Html> {
   })
 
   if part.shape is :tag(tag) {
-    for line in tag.lines {
-      texts.push(text(line.text, Point { x: 0, y: line.baseline }, line.size, :middle))
-    }
+    for line in tag.lines { texts.push(tag_line(line)) }
   }
 
   texts

@@ -76,3 +76,17 @@ test "a capital with two accents is clear of the hole above it" {
   tag = for_label(Label { name: "Ẫn" }, 50 * mm, has_lower_hole: false)
   expect tag.lines[0].baseline - 106 * 50 > hole_inset + geometry.hole_radius
 }
+
+test "a name and its caption each run as their first letter does, on every line" {
+  (name, caption, ways) = each(
+    (
+      "שרה Featherstonehaugh",
+      "3 May",
+      [lettering.Direction.right_to_left, :right_to_left, :left_to_right],
+    ),
+    ("Featherstonehaugh שרה", "3 مايو", [:left_to_right, :left_to_right, :right_to_left]),
+    ("(أحمد)", "1901–1987 1902–1988", [:right_to_left, :left_to_right, :left_to_right]),
+  )
+  tag = for_label(Label { name, caption }, 12 * mm, has_lower_hole: false)
+  expect tag.lines.map(line => line.direction) == ways
+}
