@@ -442,3 +442,31 @@ test "another project's drawing isn't replaced" with scenarios {
     expect saved("out/{name}") == my_box
   })
 }
+
+test "an outline that's drawn with marks is refused, and changes no file" with scenarios {
+  (outline, line) = each(
+    ("Rose\n- Margaret\n-- Daniel\n", 2),
+    ("Rose\n\n├── Margaret\n│   └── Daniel\n└── Thomas\n", 3),
+  )
+  with_tool(() => {
+    expect run_command("family -w 1800 -o out").exit_code == 0
+    before = (saved("out/parts.svg"), saved("out/assembly.svg"))
+    expect run_command("- -o out -w 1800", input: outline) == CommandResult {
+      exit_code: 1,
+      stderr: "mobile: line {line}: the name begins with a bullet or a tree's lines. "
+        + "Indent with spaces or tabs instead\n",
+    }
+
+    expect (saved("out/parts.svg"), saved("out/assembly.svg")) == before
+  })
+}
+
+test "other names with dashes are still names, and a caption may have any marks" with scenarios {
+  with_tool(() => {
+    expect run_command("- -o out -w 1800", input: "Anne - Marie | * 1950\n  - | - unknown\n  -Jo\n")
+      == CommandResult {
+        stdout: "3 tags, 1 arm and 4 strings weigh 11.6 g, and turn in a space 87 mm across and "
+          + "190 mm high.\nSaved assembly.svg, and parts.svg at 269 by 44 mm.\n",
+      }
+  })
+}
