@@ -92,3 +92,46 @@ test "invisible characters inside a name or after it are kept, since they can sh
   name = each("Ann \u{2764}\u{fe0f}", "علی\u{200c}رضا")
   expect parse("{name}\r\n")[0].label.name == name
 }
+
+// Expects a mistake to be found on this line, whichever it is.
+fn expect_refused(outline: Str, line: Int) {
+  _ = parse(outline) catch e {
+    expect e is :bad_line(number, _) and number == line
+    return
+  }
+
+  panic("the outline was read")
+}
+
+table Bullet | text: Str {
+  dash       | "-"
+  star       | "*"
+  dot        | "•"
+}
+
+type Bullets = List<Bullet> where it.size > 0
+
+test "a list is never taken for a family, however its bullets are written" (bullets: Bullets) {
+  word = bullets.map(bullet => bullet.text).join("")
+  indent = each("", "  ", "\t\u{200b}")
+  space = each(" ", "\t", "\u{a0}", "\u{200f} ")
+  expect_refused("Rose\n\n{indent}{word}{space}{each("Jo", "-", "שרה | 1950")}\n- Al", 3)
+
+  // By itself, joined to a name, after one or in a caption, the same word is just lettering.
+  for name in [word, "{word}Jo Hale", "Jo{word} Hale", "Anne {word} Marie"] {
+    expect parse("Rose\n{indent}{name} | {word} 1950")[1].label
+      == Label { name, caption: "{word} 1950" }
+  }
+}
+
+test "a name can begin with any symbol but a tree's lines, which can come anywhere else" {
+  for c in chars_with(["Symbol"]).filter(c => c != '|') {
+    if 0x2500 <= Int(c) <= 0x257f {
+      for rest in ["", "Jo", " Jo | 1950"] { expect_refused("Rose\n    {c}{rest}", 2) }
+    } else {
+      expect parents("Rose\n  {c} Jo") == [none, 0]
+    }
+
+    expect parse("Jo {c} | {c} 1950")[0].label == Label { name: "Jo {c}", caption: "{c} 1950" }
+  }
+}
