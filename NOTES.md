@@ -34,6 +34,7 @@ None.
 - A tag that's too large for the bed is reported before any children that can't be hung. Both are
   refused with a line number, and change no file.
 - Every line that isn't blank is a name. There are no comments, and two people may share a name.
+- Invisible characters don't count in judging whether a name begins with a bullet or a tree's lines.
 - A name's siblings have exactly its indentation. A tab never equals some number of spaces.
 - Runs of white space in a name become one space. A control character other than a tab, or a line
   break other than LF or CR LF, is refused, unless it's white space at the end of a line.

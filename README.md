@@ -12,6 +12,11 @@ parent. Anything after a `|` is a smaller caption, and there may be several name
         Daniel | 1975
       Thomas | 1953
 
+Indent with spaces or tabs, and not with marks. A name is refused if it begins with a box-drawing
+character (U+2500 to U+257F), as in the output of `tree`, or if its first word is made only of `-`, `*`
+and `•` and isn't its only word. So `- Jo` is a mistake, but `-`, `-Jo` and `Anne - Marie` are names,
+and a caption may hold any marks.
+
 Each name and each caption runs in the direction of its own first letter, on all its lines, so Hebrew
 and Arabic run from right to left. One with no letter runs from left to right.
 

@@ -19,11 +19,12 @@ pub fn families(members: [Member]) -> List<List<Size>> {
   all
 }
 
-pub table Problem | message: Str {
-  not_utf8        | "the text isn't UTF-8"
-  control_char    | "there's a control character, or a line break that isn't LF or CR LF"
-  no_name         | "there's a caption but no name"
-  bad_indent      | "the indentation doesn't line up with any name that it could be listed beside"
+pub table Problem  | message: Str {
+  not_utf8         | "the text isn't UTF-8"
+  control_char     | "there's a control character, or a line break that isn't LF or CR LF"
+  no_name          | "there's a caption but no name"
+  bad_indent       | "the indentation doesn't line up with any name that it could be listed beside"
+  drawn_with_marks | "the name begins with a bullet or a tree's lines. Indent with spaces or tabs instead"
 }
 
 pub type OutlineError = empty | bad_line(number: Int, problem: Problem)
@@ -84,7 +85,16 @@ fn parse_label(text: Str) -> Label {
   (name, caption) = text.cut('|')
   label = Label { name: single_spaced(name), caption: single_spaced(caption else "") }
   if label.name.is_empty() { fail Problem.no_name }
+  if begins_with_marks(label.name) { fail Problem.drawn_with_marks }
   label
+}
+
+// Such marks may stand for indentation, but how deep it is would be a guess.
+fn begins_with_marks(name: Str) -> Bool {
+  seen = name.char_list().filter(c => not unicode.is_default_ignorable(c))
+  words = seen.split_where(c => c == ' ').filter(word => not word.is_empty())
+  seen.first() is some('\u{2500}'..='\u{257f}')
+    or words.size > 1 and words[0].all(c => c is '-' | '*' | '•')
 }
 
 fn single_spaced(text: Str) -> Text { unicode.words(text).join(" ") }
