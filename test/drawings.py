@@ -20,6 +20,12 @@ def position(element, x="x", y="y"):
     return float(element.get(x)), float(element.get(y))
 
 
+def is_inside(outline, x, y):
+    """A tag's outline is convex and clockwise."""
+    edges = zip(outline, outline[1:] + outline[:1])
+    return all((x1 - x0) * (y - y0) > (y1 - y0) * (x - x0) for (x0, y0), (x1, y1) in edges)
+
+
 class Page:
     """Gives each element the paint and the font that it inherits, and its `origin` on the page."""
 

@@ -5,7 +5,7 @@ import os
 import sys
 import unicodedata
 
-from drawings import Page, position, run
+from drawings import Page, is_inside, position, run
 from font import read_glyphs
 
 
@@ -36,12 +36,6 @@ def set_line(line):
     top = baseline - size * max(letter.top for letter in letters)
     bottom = baseline - size * min(letter.bottom for letter in letters)
     return width, (min(edges), top, max(edges), bottom)
-
-
-def is_inside(outline, x, y):
-    """A tag's outline is convex and clockwise."""
-    edges = zip(outline, outline[1:] + outline[:1])
-    return all((x1 - x0) * (y - y0) > (y1 - y0) * (x - x0) for (x0, y0), (x1, y1) in edges)
 
 
 def check_tag(tag, text_size):
