@@ -1,3 +1,4 @@
+import unicode
 import ./measure
 
 test "a short name gets the smallest tag, with room for a second hole if it needs one" {
@@ -89,4 +90,20 @@ test "a name and its caption each run as their first letter does, on every line"
   )
   tag = for_label(Label { name, caption }, 12 * mm, has_lower_hole: false)
   expect tag.lines.map(line => line.direction) == ways
+}
+
+test "an accent that composes with its letter takes no more room, however it's typed" {
+  for code in 0xc0..0x2000 {
+    c = Char.of(u32(code)) else panic("it's a Char")
+    apart = unicode.nfd("{c}")
+    if unicode.is_letter(c) and unicode.nfc(apart) == "{c}" {
+      heights = ["{c}", apart].map(name => for_label(Label { name }, 50 * mm, false).height)
+      expect heights == [71 * mm, 71 * mm] or heights == [86 * mm, 86 * mm]
+    }
+  }
+}
+
+test "an emoji, or a letter whose dot is built in, isn't given the room for marks" {
+  name = each("\u{2764}\u{fe0f}", "1\u{fe0f}\u{20e3}", "\u{fb2a}")
+  expect for_label(Label { name }, 50 * mm, has_lower_hole: false).height == 86 * mm
 }

@@ -46,3 +46,23 @@ def check(labels, text_sizes):
 
 
 check(["أُسَامَة"], [50])
+
+# Every letter with every vowel, alone and on top of the marks that can come with it.
+ARABIC = [chr(c) for c in [*range(0x621, 0x63B), *range(0x641, 0x64B)]] + ["لا", "لأ", "لإ", "ٱ"]
+ARABIC_PILES = [
+    shadda + chr(vowel) for shadda in ["", "\u0651"] for vowel in [*range(0x64B, 0x653), 0x670]
+] + ["\u0651\u064e\u0670"]
+HEBREW = [chr(c) for c in range(0x5D0, 0x5EB)] + ["ש\u05c1", "ש\u05c2", "\ufb2a"]
+HEBREW_PILES = [
+    dagesh + chr(vowel) for dagesh in ["", "\u05bc"] for vowel in [*range(0x5B0, 0x5BC), 0x5C7]
+]
+LATIN_PILES = ["\u0323\u0300", "\u0302\u0303\u0301", "\u0328\u0331"]
+
+labels = []
+for letters, piles in [(ARABIC, ARABIC_PILES), (HEBREW, HEBREW_PILES), ("OQgj", LATIN_PILES)]:
+    for at, letter in enumerate(letters):
+        marked = [letter + pile for pile in piles]
+        alone = marked[at % len(marked)]
+        labels += [f"{''.join(marked)} | {alone}", f"{alone} | {' '.join(marked)}"]
+labels += ["عَبْدُ ٱلرَّحْمَٰنِ بْنُ إِبْرَاهِيمَ | أُمُّ أُسَامَة", "Ann أُمّ | 1950", "שְׁלֹמֹה בֶּן־דָּוִד | רָחֵל"]
+check(labels, [3, 12, 30, 50])
