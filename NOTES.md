@@ -42,7 +42,8 @@ None.
   those and white space is blank.
 - Names wrap at spaces, at about seven times the text size. A word is never broken.
 - A line of lettering is 1.2 times its size high, or 1.5 times if it has anything but the common
-  Latin, Greek and Cyrillic letters and punctuation.
+  Latin, Greek and Cyrillic letters and punctuation, or 3 times if it has a mark above or below a
+  letter that doesn't compose with it. That goes for any script, but not for an emoji's selectors.
 - Strings are numbered from 1 at the ring, with tags in the outline's order, and each after the string
   above it. They're whole millimetres long.
 - With `--string-step`, a string from the ring or a tag straight down to a tag has its usual length,

@@ -58,6 +58,11 @@ The sheet is taken to be even, stiff and thin, so widen `--gap` for thick stock.
 the cutter's kerf aren't weighed. Tags are sized for Arial, with an estimate for letters outside
 ASCII, so look over parts.svg in your cutter's software before you cut.
 
+A line with marks on its letters, such as Hebrew or Arabic vowels, gets room for them to reach twice
+its text size above the baseline, and once its size below. In DejaVu Sans that holds any vowel together
+with a shadda, or with a dagesh and a shin's dot. **A taller pile of marks may cross a hole or the cut
+line.** Accents that compose with their letters, as in Zoë, need no such room.
+
 ## Fitting your cutter
 With `--bed`, parts-1.svg, parts-2.svg and so on replace parts.svg. Each is the size of the bed, with
 3 mm around every part, and the diagram's list says which sheet each part is on.
@@ -126,7 +131,9 @@ hole, and every part is small enough for the bed.
   parts don't overlap in parts.svg. test/lettering.py measures each character, up to U+FFFF, of
   Liberation Sans, which shares Arial's widths, and of DejaVu Sans, and is skipped without those
   fonts. Emoji get the width of Noto's. Other characters and fonts, such as for Chinese or Hindi,
-  aren't measured, and nor are joined letters or piles of marks.
+  aren't measured. test/marks.py has Chromium measure the basic Hebrew and Arabic letters with each
+  vowel, joined and alone, at four text sizes, and is skipped without it. Other piles of marks, such as
+  for chanting, aren't measured.
 - That names and captions are in reading order, on the tags and in the diagram's list.
   test/directions.py asks Chromium, and is skipped without it. No cutter's software is tried.
 - That the SVG files show the design, at full size, with red cut lines and black lettering.

@@ -78,10 +78,27 @@ pub fn width(text: Str, size: Int) -> Int {
 // The room that a line needs. Its baseline is measured from its top.
 pub data Extent { baseline: Int, height: Int }
 
-// An uncommon letter may have two accents, or a long tail.
+// An uncommon letter may have two accents, or a long tail. Marks pile up as the font sees fit, and
+// in DejaVu Sans a shadda with a vowel reaches 1.7 times the size.
 pub fn extent(text: Str, size: Int) -> Extent {
-  (above, below) = if unicode.nfc(text).char_list().all(is_common) { (9, 3) } else { (11, 4) }
+  composed = unicode.nfc(text).char_list()
+
+  // Both forms count, since composing takes a few letters apart, such as a shin with its dot.
+  has_marks = composed.any(is_mark) and text.char_list().any(is_mark)
+  (above, below) = if has_marks {
+    (20, 10)
+  } else if composed.all(is_common) {
+    (9, 3)
+  } else {
+    (11, 4)
+  }
+
   Extent { baseline: size * above / 10, height: size * (above + below) / 10 }
+}
+
+// A mark that's drawn on its letter. One that only chooses a form, as for an emoji, is invisible.
+fn is_mark(c: Char) -> Bool {
+  unicode.category(c) is :nonspacing_mark and not unicode.is_default_ignorable(c)
 }
 
 pub type Direction = left_to_right | right_to_left
