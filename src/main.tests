@@ -470,3 +470,34 @@ test "other names with dashes are still names, and a caption may have any marks"
       }
   })
 }
+
+const is_draft_message =
+  "is the outline, and its name is reserved for this program's drafts. Rename it"
+
+test "an outline with a draft's name is refused, and stays" with scenarios {
+  with_tool(() => {
+    write_file("out/.mobile-draft-1", "Ada\n  Theo\n")
+    expect run_command("out/.mobile-draft-1 -o out -w 1800")
+      == CommandResult { exit_code: 2, stderr: "mobile: .mobile-draft-1 {is_draft_message}\n" }
+    expect read_file("out/.mobile-draft-1") == "Ada\n  Theo\n"
+    expect read_file("out/parts.svg") is none
+  })
+}
+
+test "an outline whose name only begins like a draft's is used, and stays" with scenarios {
+  outline = "ג'ורג' | 3 במאי 1950\n  أحمد | 3 مايو 1950\n  محمد ع.\n"
+  with_tool(() => {
+    write_file("out/.mobile-draft-notes.txt", outline)
+    write_file("out/parts.svg", my_box)
+    write_file("out/assembly.svg", "")
+    for _ in 0..2 {
+      expect run_command("out/.mobile-draft-notes.txt -o out -w 1800 --bed 600x400")
+        == CommandResult {
+          stdout: "3 tags, 1 arm and 4 strings weigh 16.5 g, and turn in a space 126 mm across and "
+            + "245 mm high.\nSaved assembly.svg, and 1 sheet of 600 by 400 mm.\n",
+        }
+    }
+
+    expect saved("out/.mobile-draft-notes.txt") == outline and saved("out/parts.svg") == my_box
+  })
+}
