@@ -130,16 +130,25 @@ test "a private drawing stays private" {
 }
 
 // What this program would use a name for, or has drawn in a file.
-type Use = sheet | diagram | nothing
+type Use = sheet | diagram | draft | nothing
 
-table Name | text: Str        | use: Use {
-  assembly | "assembly.svg"   | :diagram
-  parts    | "parts.svg"      | :sheet
-  first    | "parts-1.svg"    | :sheet
-  second   | "parts-2.svg"    | :sheet
-  year     | "parts-2027.svg" | :sheet
-  renamed  | "hale-2027.svg"  | :nothing
-  notes    | "notes.txt"      | :nothing
+table Name     | text: Str                            | use: Use {
+  assembly     | "assembly.svg"                       | :diagram
+  parts        | "parts.svg"                          | :sheet
+  first        | "parts-1.svg"                        | :sheet
+  second       | "parts-2.svg"                        | :sheet
+  year         | "parts-2027.svg"                     | :sheet
+  renamed      | "hale-2027.svg"                      | :nothing
+  notes        | "notes.txt"                          | :nothing
+  draft        | ".mobile-draft-1"                    | :draft
+  padded_draft | ".mobile-draft-007"                  | :draft
+  huge_draft   | ".mobile-draft-99999999999999999999" | :draft
+  no_number    | ".mobile-draft-"                     | :nothing
+  draft_notes  | ".mobile-draft-notes.txt"            | :nothing
+  draft_backup | ".mobile-draft-1.bak"                | :nothing
+  signed_draft | ".mobile-draft-+1"                   | :nothing
+  arabic_digit | ".mobile-draft-\u{661}"              | :nothing
+  longer_start | "my.mobile-draft-1"                  | :nothing
 }
 
 table Contents   | text: Str                          | use: Use {
@@ -171,7 +180,7 @@ fn expect_no_loss(files: Map<Name, Contents>, source: Source, count: Size?) {
   var expected = all_drawings("new", count), is_refused = false
   written = expected.map(drawing => drawing.name)
   for name, contents in files {
-    is_ours = name.use is not :nothing and name.use == contents.use
+    is_ours = name.use is :draft or name.use is not :nothing and name.use == contents.use
     if is_ours or written.has(name.text) {
       if source == :file(name) or not (is_ours or contents is :empty) { is_refused = true }
     } else {

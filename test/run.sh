@@ -38,6 +38,31 @@ expect_refused - < family
 "$PROGRAM" - -w 1800 -o out < family
 grep -q '>Ann<' out/parts.svg
 
+# A draft's name is no excuse to remove the outline, unless a pipe has hidden where it came from.
+name=.mobile-draft-1
+message='is the outline'
+cp family "out/$name"
+ln -sf "out/$name" link
+expect_refused "out/$name"
+expect_refused link
+expect_refused - < "out/$name"
+expect_refused /dev/stdin < "out/$name"
+cat "out/$name" | "$PROGRAM" - -w 1800 -o out
+test ! -e "out/$name"
+
+# So it is with a link to an outline in the folder. Other links with such a name go, but not their files.
+cp family out/names
+ln -s names "out/$name"
+expect_refused "out/$name"
+expect_refused - < "out/$name"
+ln -s ../family out/.mobile-draft-2
+ln -s .mobile-draft-3 out/.mobile-draft-3
+"$PROGRAM" family -w 1800 -o out 2> error
+test ! -s error
+cmp family out/names
+rm out/names
+test "$(ls -A out | wc -l)" -eq 2
+
 # Sheets aren't all open at once, and a link out of the folder might hide another mobile's sheet.
 seq 1000 1699 > many
 (ulimit -n 64; "$PROGRAM" many -w 1800 -o out --bed 100x100)
