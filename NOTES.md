@@ -16,7 +16,7 @@ None.
 9. With `--string-step`, every string is a whole multiple of the step.
 10. The line that counts the strings has each one once, at the length that the diagram gives it.
 11. A run never changes or removes the outline, or a file that this program didn't write, except an
-    empty file with a drawing's name.
+    empty file with a drawing's name, or a file with a draft's name that isn't known to be the outline.
 12. Every tag spells its name and caption in reading order, on the sheets and in the diagram.
 
 ## Other rules
@@ -68,5 +68,8 @@ None.
 - A full disk, or a drawing to replace or remove that's read-only or a link, stops the run with every
   drawing unchanged. A drawing that's replaced keeps its permissions.
 - A run that's cut short may leave sheets with no diagram, but never with the wrong one. It may also
-  leave hidden files named .mobile-draft-N, which the next run removes.
+  leave hidden files named .mobile-draft-N, which the next run removes. N is any ASCII digits, even 007.
+- Standard input counts as a pipe if some of it was read before the run, or it's open for writing too.
+  A link with a draft's name that leads out of the folder is removed, with a note on standard error
+  that it wasn't followed. What it leads to stays.
 - Runs that save in the same folder take turns, unless its disk has no locks.

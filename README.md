@@ -52,7 +52,13 @@ it exits with 2 and changes nothing. It also removes any parts.svg or parts-N.sv
 it doesn't write, so that nobody cuts a sheet from another mobile.
 
 **To keep a drawing, even one that you've edited, move it or give it a safe name.** N is any number
-from 1, so parts-2027.svg isn't safe. Every other name is, such as hale-2027.svg or parts-2027-old.svg.
+from 1, so parts-2027.svg isn't safe. Any name but those and the reserved ones below is, such as
+hale-2027.svg or parts-2027-old.svg.
+
+**In the output folder, `.mobile-draft-` followed by digits alone is reserved** for the program's
+drafts, and every run removes such files. If the outline is one, and is named or given by `<`, the run
+exits with 2 and changes nothing. But a pipe doesn't say where its text came from, so an outline that's
+piped in from such a file is lost.
 
 The sheet is taken to be even, stiff and thin, so widen `--gap` for thick stock. Knots, engraving and
 the cutter's kerf aren't weighed. Tags are sized for Arial, with an estimate for letters outside
@@ -139,9 +145,9 @@ hole, and every part is small enough for the bed.
 - That the SVG files show the design, at full size, with red cut lines and black lettering.
   test/rebuild.py strings up mobiles from the files alone, and checks their balance, room to turn,
   room for knots, names, numbers, margins, printed summary and the sheets that the diagram names.
-- That the outline isn't saved over or removed, that leftover sheets go and other files stay, that a
-  full disk leaves the earlier drawings, and that neither a power cut nor a second run at the same
-  time leaves a diagram beside another mobile's sheet.
+- That the outline and other people's files aren't saved over or removed, that leftover sheets and
+  drafts go, that a full disk leaves the earlier drawings, and that neither a power cut nor a second
+  run at the same time leaves a diagram beside another mobile's sheet.
 - That a mobile which fits the bed is kept, that tiers are compact, that a refusal gives the right
   line, that no sheet is empty, and that no part's bounding box would have fitted an earlier sheet.
 - That with `--string-step` a string between tags is its usual length rounded up, that a step of 1

@@ -139,6 +139,10 @@ fn main() -> u8 {
       OverwritesOutline(:surely) => report(2, "a drawing would be saved over the outline")
       OverwritesOutline(:perhaps(name)) =>
         report(2, "{name} isn't a drawing, and may be the outline, so it wasn't replaced")
+      OverwritesOutline(:as_draft(name)) => report(
+        2,
+        "{name} is the outline, and its name is reserved for this program's drafts. Rename it",
+      )
       saving.NotOurs(file) => report(2, not_ours(file))
       io.Error(e) => report(2, "{e}")
     }

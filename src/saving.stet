@@ -7,7 +7,7 @@ import ./svg
 
 pub data Drawing { name: Text, text: Text }
 
-pub type OverwritesOutline = surely | perhaps(name: Text)
+pub type OverwritesOutline = surely | perhaps(name: Text) | as_draft(name: Text)
 
 // A file that has a drawing's name, but that this program didn't draw.
 pub data NotOurs { name: Text }
@@ -28,6 +28,7 @@ pub fn save(path: Path, sheets: [Drawing], assembly: Str, outline: io.Stat? = no
   })
 
   for name in leftovers + names { protect_outline(outline, path, name) }
+  for name in draft_names(folder) { protect_outline_as_draft(outline, path, name) }
   for name in (leftovers + names).reversed() { check_replaceable(folder, name) }
   for name in names { check_ours(folder, name) }
 
@@ -72,6 +73,13 @@ fn protect_outline(outline: io.Stat?, folder: Path, name: Str) {
   }
 }
 
+// A link that loops, or that leads out of the folder, can't be followed. Only the link will go.
+fn protect_outline_as_draft(outline: io.Stat?, folder: Path, name: Str) {
+  file = outline else return
+  found = io.stat("{folder}/{name}") catch io.Error { reason: :denied | :invalid, .. } { return }
+  if found is some(draft) and draft.is_same_file(file) { fail OverwritesOutline.as_draft(name) }
+}
+
 fn is_svg(contents: [u8]) -> Bool { contents.trim_end().ends_with("</svg>") }
 
 // A rename or a removal would take a link or a read-only file. A save won't, so this begins one.
@@ -105,8 +113,13 @@ fn replace_drawings(folder: io.Folder, drawings: [Drawing], leftovers: [Text]) {
   folder.rename(drafts[last], diagram_name)
 }
 
+fn draft_names(folder: io.Folder) -> List<Text> {
+  folder.list_names().filter(name => {
+    number = name.strip_prefix(draft_prefix) else return false
+    not number.is_empty() and number.bytes.all(c => c.is_digit())
+  })
+}
+
 fn remove_drafts(folder: io.Folder) {
-  for name in folder.list_names() {
-    if name.starts_with(draft_prefix) { folder.remove(name, durable: false) }
-  }
+  for name in draft_names(folder) { folder.remove(name, durable: false) }
 }
