@@ -51,14 +51,14 @@ this program gives that kind of drawing. If it would have to replace any other f
 it exits with 2 and changes nothing. It also removes any parts.svg or parts-N.svg with that title that
 it doesn't write, so that nobody cuts a sheet from another mobile.
 
-**To keep a drawing, even one that you've edited, move it or give it a safe name.** N is any number
-from 1, so parts-2027.svg isn't safe. Any name but those and the reserved ones below is, such as
-hale-2027.svg or parts-2027-old.svg.
+**To keep a drawing, even one that you've edited, move it or give it a safe name.** Every name is
+safe except assembly.svg, parts.svg, parts-N.svg and the reserved ones below. N is any number from 1,
+so parts-2027.svg isn't safe, but hale-2027.svg and parts-2027-old.svg are.
 
 **In the output folder, `.mobile-draft-` followed by digits alone is reserved** for the program's
 drafts, and every run removes such files. If the outline is one, and is named or given by `<`, the run
 exits with 2 and changes nothing. But a pipe doesn't say where its text came from, so an outline that's
-piped in from such a file is lost.
+piped in from such a file is lost. So is one given by `<` after a script has read some of it.
 
 The sheet is taken to be even, stiff and thin, so widen `--gap` for thick stock. Knots, engraving and
 the cutter's kerf aren't weighed. Tags are sized for Arial, with an estimate for letters outside
