@@ -8,6 +8,18 @@ pub fn with_tool(scene: fn()) {
 
 pub fn saved(path: Str) -> Text { read_file(path) else panic("{path} wasn't saved") }
 
+// Runs the outline in a folder that has another mobile's drawings, and expects exit code 1.
+pub fn expect_refusal_changes_no_file(options: Str, outline: Str, message: Str) {
+  with_tool(() => {
+    expect run_command("family -w 1800 -o out").exit_code == 0
+    before = (saved("out/parts.svg"), saved("out/assembly.svg"))
+    expect run_command("- -o out -w 1800 {options}", input: outline)
+      == CommandResult { exit_code: 1, stderr: "mobile: {message}\n" }
+    expect (saved("out/parts.svg"), saved("out/assembly.svg")) == before
+    expect read_file("out/parts-1.svg") is none
+  })
+}
+
 pub const ada = "Ada\n  Theo\n  Nkechi\n"
 
 pub const ada_summary =
@@ -83,17 +95,8 @@ test "an outline that's drawn with marks is refused, and changes no file" with s
     ("Rose\n- Margaret\n-- Daniel\n", 2),
     ("Rose\n\n├── Margaret\n│   └── Daniel\n└── Thomas\n", 3),
   )
-  with_tool(() => {
-    expect run_command("family -w 1800 -o out").exit_code == 0
-    before = (saved("out/parts.svg"), saved("out/assembly.svg"))
-    expect run_command("- -o out -w 1800", input: outline) == CommandResult {
-      exit_code: 1,
-      stderr: "mobile: line {line}: the name begins with a bullet or a tree's lines. "
-        + "Indent with spaces or tabs instead\n",
-    }
-
-    expect (saved("out/parts.svg"), saved("out/assembly.svg")) == before
-  })
+  problem = "the name begins with a bullet or a tree's lines. Indent with spaces or tabs instead"
+  expect_refusal_changes_no_file("", outline, "line {line}: {problem}")
 }
 
 test "other names with dashes are still names, and a caption may have any marks" with scenarios {

@@ -1,6 +1,6 @@
 // Runs the real main with --bed.
 import server/scenarios { CommandResult, read_file, run_command }
-import ./main { ada, ada_summary, saved, with_tool }
+import ./main { ada, ada_summary, expect_refusal_changes_no_file, saved, with_tool }
 
 test "a small mobile is the same with a bed, on one sheet of the bed's size" with scenarios {
   with_tool(() => {
@@ -55,14 +55,7 @@ test "a mobile that can't be cut is refused with its line, and changes no file" 
       "line 3: no way was found to hang the top names {advice}",
     ),
   )
-  with_tool(() => {
-    expect run_command("family -w 1800 -o out").exit_code == 0
-    before = (saved("out/parts.svg"), saved("out/assembly.svg"))
-    expect run_command("- -o out -w 1800 {options}", input: outline)
-      == CommandResult { exit_code: 1, stderr: "mobile: {message}\n" }
-    expect (saved("out/parts.svg"), saved("out/assembly.svg")) == before
-    expect read_file("out/parts-1.svg") is none
-  })
+  expect_refusal_changes_no_file(options, outline, message)
 }
 
 test "a bed in any other form, or with a sheet width, exits with 2" with scenarios {

@@ -3,7 +3,7 @@ import server/scenarios { CommandResult, run_command }
 import ./branches
 import ./diagram
 import ./geometry { mm }
-import ./main { family_example, saved, with_tool }
+import ./main { ada, ada_summary, family_example, saved, with_tool }
 import ./mobiles
 import ./tags
 
@@ -11,8 +11,8 @@ test "with a string step, a third line counts the strings of each length" with s
   (options, outline, summary, files, strings) = each(
     (
       "--string-step 1",
-      "Ada\n  Theo\n  Nkechi\n",
-      "3 tags, 1 arm and 4 strings weigh 7.4 g, and turn in a space 72 mm across and 210 mm high.",
+      ada,
+      ada_summary,
       "Saved assembly.svg, and parts.svg at 216 by 36 mm.",
       "Strings: 1 of 23 mm, 1 of 24 mm, 1 of 28 mm, 1 of 68 mm.",
     ),

@@ -32,7 +32,7 @@ fn files_in(folder: Path) -> List<Drawing> {
 // How many sheets there are before a run and after it.
 fn each_change() -> (Size?, Size?) { each((none, none), (none, 2), (2, none), (3, 2), (2, 3)) }
 
-test "a power cut never leaves two drawings that don't match" {
+test "a power cut never leaves a diagram beside another mobile's sheets" {
   (before, after) = each_change()
   save_mobile("old", before)
   Disk.power_loss_after = each(0..50)
@@ -47,7 +47,7 @@ test "a power cut never leaves two drawings that don't match" {
   expect files_in("out") == all_drawings("next", before)
 }
 
-test "with any amount of room, a save replaces both drawings or changes nothing" {
+test "with any amount of room, a save replaces all the drawings or changes nothing" {
   (before, after) = each_change()
   save_mobile("old", before)
   needed = all_drawings("the new", after).sum(drawing => drawing.text.size)
@@ -68,7 +68,7 @@ test "a disk that fills up at the last of 250 sheets leaves all the earlier ones
   expect files_in("out") == all_drawings("old", 250)
 }
 
-test "if either drawing is read-only, neither is changed" {
+test "if any drawing is read-only, none is changed" {
   (before, after) = each_change()
   save_mobile("old", before)
   names = io.list_names("out")
