@@ -78,6 +78,21 @@ test "standard input gives the same mobile as a file" with scenarios {
   })
 }
 
+test "an outline may have a byte-order mark, CR LF, blank lines and tabs" with scenarios {
+  outline = "\u{feff}Ada | 1815\r\n\r\n\tTheo\r\nSam\r\n"
+  with_tool(() => {
+    expect run_command("- -o out -w 1800", input: outline) == CommandResult {
+      stdout: "3 tags, 1 arm and 4 strings weigh 7.3 g, and turn in a space 71 mm across and "
+        + "220 mm high.\nSaved assembly.svg, and parts.svg at 203 by 44 mm.\n",
+    }
+  })
+}
+
+test "spaces don't line up with a tab" with scenarios {
+  problem = "the indentation doesn't line up with any name that it could be listed beside"
+  expect_refusal_changes_no_file("", "Ada\n\tTheo\n  Sam\n", "line 3: {problem}")
+}
+
 test "a bad outline exits with 1, and a missing one with 2" with scenarios {
   with_tool(() => {
     expect run_command("- -w 1800 -o out", input: "")
@@ -141,5 +156,16 @@ test "a part that's longer than the sheet is wide gets a warning" with scenarios
     result = run_command("- -w 1800 -o out --sheet-width 100", input: "W".repeat(20))
     expect result.exit_code == 0
     expect result.stderr == "mobile: warning: a part is too long for a sheet 100 mm wide\n"
+  })
+}
+
+test "a sheet that's 1 mm too narrow is widened, with a warning" with scenarios {
+  with_tool(() => {
+    expect run_command("- -o out -w 1800 --text-size 50 --sheet-width 305", input: "Bartholomew\n")
+      == CommandResult {
+        stdout: "1 tag, 0 arms and 1 string weigh 39.3 g, and turn in a space 300 mm across and "
+          + "130 mm high.\nSaved assembly.svg, and parts.svg at 306 by 110 mm.\n",
+        stderr: "mobile: warning: a part is too long for a sheet 305 mm wide\n",
+      }
   })
 }

@@ -45,6 +45,11 @@ test "a mobile that can't be cut is refused with its line, and changes no file" 
       "line 3: this name's tag is 300 by 71 mm, which doesn't fit the bed with 3 mm around it",
     ),
     (
+      "--text-size 50 --bed 600x166",
+      "أُمّ\n",
+      "line 1: this name's tag is 138 by 161 mm, which doesn't fit the bed with 3 mm around it",
+    ),
+    (
       "--gap 100 --bed 100x100",
       "Hale\n  Ada\n    Theo\n    Sam\n",
       "line 2: no way was found to hang this name's children {advice}",

@@ -39,6 +39,24 @@ test "a sheet that's left from another mobile is removed" with scenarios {
   })
 }
 
+test "a year is a sheet's number, and a number with a leading zero isn't" with scenarios {
+  title = "<title>Parts of a mobile: cut red, engrave black</title>"
+  sheet = "<svg xmlns=\"http://www.w3.org/2000/svg\">{title}</svg>\n"
+  with_tool(() => {
+    for name in ["parts-2027.svg", "parts-01.svg"] { write_file("out/{name}", sheet) }
+    expect run_command("- -o out -w 1800", input: "Ada\n") == CommandResult {
+      stdout: "1 tag, 0 arms and 1 string weigh 2.3 g, and turn in a space 30 mm across and "
+        + "85 mm high.\nSaved assembly.svg, and parts.svg at 69 by 36 mm.\n",
+    }
+
+    expect saved("out/parts-01.svg") == sheet
+    expect run_command("out/parts-2027.svg -o other -w 1800") == CommandResult {
+      exit_code: 2,
+      stderr: "mobile: \"out/parts-2027.svg\": no such file or folder\n",
+    }
+  })
+}
+
 test "another project's drawing isn't replaced" with scenarios {
   (name, arguments) = each(
     ("parts.svg", "family"),
@@ -103,6 +121,17 @@ test "whatever is piped in, no outline in the folder is lost" (names: List<Text>
     }
 
     expect saved(name) == outline
+  })
+}
+
+test "a file that may be the outline is reported before someone else's" with scenarios {
+  with_tool(() => {
+    write_file("out/parts.svg", my_box)
+    write_file("out/assembly.svg", "Ada\n")
+    expect run_command("- -o out -w 1800", input: "Ada\n") == CommandResult {
+      exit_code: 2,
+      stderr: "mobile: assembly.svg isn't a drawing, and may be the outline, so it wasn't replaced\n",
+    }
   })
 }
 

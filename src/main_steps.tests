@@ -44,6 +44,13 @@ test "with a string step, a third line counts the strings of each length" with s
       "Saved assembly.svg, and 1 sheet of 600 by 400 mm.",
       "Strings: 2 of 28 mm.",
     ),
+    (
+      "--bed 200x150 --string-step 10",
+      "Hale\n{"  Margaret | 1950\n".repeat(8)}",
+      "9 tags, 2 arms and 11 strings weigh 38.3 g, and turn in a space 245 mm across and 375 mm high.",
+      "Saved assembly.svg, and 2 sheets of 200 by 150 mm.",
+      "Strings: 2 of 30 mm, 2 of 40 mm, 3 of 50 mm, 2 of 90 mm, 2 of 100 mm.",
+    ),
   )
   with_tool(() => {
     expect run_command("- -o out -w 1800 {options}", input: outline)

@@ -129,6 +129,50 @@ test "a private drawing stays private" {
   }
 }
 
+// Expects a save to fail on this file, for lack of permission.
+fn expect_denied(name: Str, outline: io.Stat?) {
+  save("out", sheets_of("new", 2), diagram_of("new"), outline) catch io.Error(e) {
+    expect e.reason is :denied and "{e}".contains(name)
+    return
+  }
+
+  panic("{name} didn't stop the save")
+}
+
+// Each fault is mended once it's been reported, which uncovers the next.
+test "when several files are in the way, they're reported in a fixed order" {
+  save_mobile("old", 4)
+  (sheets, assembly) = (sheets_of("new", 2), diagram_of("new"))
+  for name in ["parts-1.svg", "parts-2.svg", "assembly.svg"] { io.save("out/{name}", "Ann") }
+  for name in ["parts-2.svg", "parts-3.svg", "assembly.svg"] {
+    file_details.chmod("out/{name}", 0o444)
+  }
+
+  outline = io.stat("out/parts-1.svg")
+  file_details.make_symlink("parts-1.svg", "out/.mobile-draft-1")
+  file_details.chmod("out/parts-4.svg", 0)
+  expect_denied("parts-4.svg", outline)
+  io.remove("out/parts-4.svg")
+
+  expect save("out", sheets, assembly, outline) fails OverwritesOutline.surely
+  io.rename("out/parts-1.svg", "out/.mobile-draft-1")
+  expect save("out", sheets, assembly, outline) fails OverwritesOutline.as_draft(".mobile-draft-1")
+  io.rename("out/.mobile-draft-1", "family")
+
+  for name in ["assembly.svg", "parts-2.svg", "parts-3.svg"] {
+    expect_denied(name, outline)
+    file_details.chmod("out/{name}", 0o644)
+  }
+
+  for name in ["parts-2.svg", "assembly.svg"] {
+    expect save("out", sheets, assembly, outline) fails NotOurs { name }
+    io.remove("out/{name}")
+  }
+
+  save("out", sheets, assembly, outline)
+  expect files_in("out") == all_drawings("new", 2)
+}
+
 // What this program would use a name for, or has drawn in a file.
 type Use = sheet | diagram | draft | nothing
 
