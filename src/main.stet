@@ -8,6 +8,7 @@ import ./branches { Settings }
 import ./cutting
 import ./design { Design }
 import ./diagram
+import ./file_names
 import ./geometry { mm }
 import ./hierarchy
 import ./saving { Drawing, OverwritesOutline }
@@ -83,13 +84,12 @@ fn run(options: Options) {
 
 fn save_on_one_sheet(plan: Design, width: SheetWidth, folder: Path, source: io.Stat?) {
   sheet = cutting.lay_out(plan.mobile, width * mm)
-  parts = Drawing { name: "parts.svg", text: cutting.draw(plan.mobile, sheet, 0) }
+  parts = Drawing { name: file_names.only_sheet, text: cutting.draw(plan.mobile, sheet, 0) }
   saving.save(folder, [parts], diagram.draw(plan), source)
 
   Console.print(diagram.summary(plan))
-  Console.print(
-    "Saved assembly.svg, and parts.svg at {sheet.width / mm} by {sheet.height / mm} mm."
-  )
+  size = "{sheet.width / mm} by {sheet.height / mm} mm"
+  Console.print("Saved {file_names.diagram}, and {parts.name} at {size}.")
   if sheet.width > width * mm {
     io.print_error("mobile: warning: a part is too long for a sheet {width} mm wide")
   }
@@ -98,14 +98,14 @@ fn save_on_one_sheet(plan: Design, width: SheetWidth, folder: Path, source: io.S
 fn save_for_bed(plan: Design, bed: Bed, folder: Path, source: io.Stat?) {
   sheets = cutting.lay_out_on_bed(plan.mobile, bed)
   drawings = List.filled_by(sheets.count(), at => {
-    Drawing { name: "parts-{at + 1}.svg", text: cutting.draw(plan.mobile, sheets, at) }
+    Drawing { name: file_names.numbered_sheet(at), text: cutting.draw(plan.mobile, sheets, at) }
   })
 
   saving.save(folder, drawings, diagram.draw(plan, sheets.places), source)
 
   count = drawings.size.with_noun("sheet", "sheets")
   Console.print(diagram.summary(plan))
-  Console.print("Saved assembly.svg, and {count} of {bed.width} by {bed.height} mm.")
+  Console.print("Saved {file_names.diagram}, and {count} of {bed.width} by {bed.height} mm.")
 }
 
 fn too_large(tag: design.TagTooLarge) -> Text {

@@ -3,6 +3,7 @@ import file_changes
 import io
 import ./cutting
 import ./diagram
+import ./file_names
 import ./svg
 
 pub data Drawing { name: Text, text: Text }
@@ -12,19 +13,16 @@ pub type OverwritesOutline = surely | perhaps(name: Text) | as_draft(name: Text)
 // A file that has a drawing's name, but that this program didn't draw.
 pub data NotOurs { name: Text }
 
-const diagram_name = "assembly.svg"
-const draft_prefix = ".mobile-draft-"
-
 // Every drawing is written before any is replaced or removed. Then the old diagram goes first and
 // the new one comes last, so a run that's cut short can't leave a diagram beside the wrong parts.
 // `outline` is the file that the names were read from, if that's known.
 pub fn save(path: Path, sheets: [Drawing], assembly: Str, outline: io.Stat? = none) {
   folder = io.Folder.open_or_create(path)
   _lock = take_turn(folder)
-  drawings = sheets + [Drawing { name: diagram_name, text: assembly }]
+  drawings = sheets + [Drawing { name: file_names.diagram, text: assembly }]
   names = drawings.map(drawing => drawing.name)
   leftovers = folder.list_names().filter(name => {
-    is_sheet_name(name) and not names.has(name) and is_earlier_sheet(outline, path, name)
+    file_names.is_sheet(name) and not names.has(name) and is_earlier_sheet(outline, path, name)
   })
 
   for name in leftovers + names { protect_outline(outline, path, name) }
@@ -43,13 +41,6 @@ pub fn save(path: Path, sheets: [Drawing], assembly: Str, outline: io.Stat? = no
 // that's no reason to save nothing there.
 fn take_turn(folder: io.Folder) -> io.Lock? {
   folder.lock() catch io.Error { reason: :unsupported, .. } { return none }
-}
-
-// parts.svg, parts-1.svg, parts-2.svg and so on.
-fn is_sheet_name(name: Str) -> Bool {
-  if name == "parts.svg" { return true }
-  number = name.strip_prefix("parts-")?.strip_suffix(".svg") else return false
-  number.bytes.first() is some('1'..='9') and number.bytes.all(c => c.is_digit())
 }
 
 // A file that can't be read might be a sheet, so that failure stops the run.
@@ -92,33 +83,28 @@ fn check_replaceable(folder: io.Folder, name: Str) {
 // An empty file may be replaced too, since nothing is lost.
 fn check_ours(folder: io.Folder, name: Str) {
   contents = folder.read(name) catch io.Error { reason: :missing, .. } { return }
-  title = if name == diagram_name { diagram.title } else { cutting.title }
+  title = if name == file_names.diagram { diagram.title } else { cutting.title }
   if not (contents.is_empty() or svg.has_title(contents, title)) { fail NotOurs { name } }
 }
 
 // The diagram is the last drawing. `file_changes.save_many` won't do here, since it starts to put
 // files in place once it has 200.
 fn replace_drawings(folder: io.Folder, drawings: [Drawing], leftovers: [Text]) {
-  drafts = List.filled_by(drawings.size, at => "{draft_prefix}{at}")
+  drafts = List.filled_by(drawings.size, at => file_names.draft(at))
   for at, drawing in drawings {
     folder.stage(drawing.name, drawing.text, at: drafts[at], durable: false)
   }
 
   folder.sync_all(drafts)
-  folder.remove(diagram_name)
+  folder.remove(file_names.diagram)
   for name in leftovers { folder.remove(name, durable: false) }
   last = drawings.size - 1
   for at, sheet in drawings[..last] { folder.rename(drafts[at], sheet.name, durable: false) }
   folder.sync()
-  folder.rename(drafts[last], diagram_name)
+  folder.rename(drafts[last], file_names.diagram)
 }
 
-fn draft_names(folder: io.Folder) -> List<Text> {
-  folder.list_names().filter(name => {
-    number = name.strip_prefix(draft_prefix) else return false
-    not number.is_empty() and number.bytes.all(c => c.is_digit())
-  })
-}
+fn draft_names(folder: io.Folder) -> List<Text> { folder.list_names().filter(file_names.is_draft) }
 
 fn remove_drafts(folder: io.Folder) {
   for name in draft_names(folder) { folder.remove(name, durable: false) }
