@@ -11,7 +11,7 @@ import ./diagram
 import ./file_names
 import ./geometry { mm }
 import ./hierarchy
-import ./saving { Drawing, OverwritesOutline }
+import ./saving { Drawing }
 import ./tiers
 
 // Turns a hierarchy of names into a balanced hanging mobile, and saves its drawings.
@@ -118,9 +118,16 @@ fn no_way(family: tiers.NoWayFound) -> Text {
   "no way was found to hang {names} from arms that fit the bed. Try a smaller --text-size or --gap"
 }
 
-fn not_ours(file: saving.NotOurs) -> Text {
-  "{file.name} doesn't have the title that this program gives it, so it wasn't replaced. "
-    + "Move it, or choose another folder"
+fn not_saved(refusal: saving.Refusal) -> Text {
+  match refusal {
+    :is_outline => "a drawing would be saved over the outline"
+    :may_be_outline(name) => "{name} isn't a drawing, and may be the outline, so it wasn't replaced"
+    :draft_is_outline(name) =>
+      "{name} is the outline, and its name is reserved for this program's drafts. Rename it"
+    :not_ours(name) =>
+      "{name} doesn't have the title that this program gives it, so it wasn't replaced. "
+        + "Move it, or choose another folder"
+  }
 }
 
 fn report(exit_code: u8, message: Str) -> u8 {
@@ -136,14 +143,7 @@ fn main() -> u8 {
         report(1, "line {number}: {problem.message}")
       design.TagTooLarge(tag) => report(1, "line {tag.line}: {too_large(tag)}")
       tiers.NoWayFound(family) => report(1, "line {family.line}: {no_way(family)}")
-      OverwritesOutline(:surely) => report(2, "a drawing would be saved over the outline")
-      OverwritesOutline(:perhaps(name)) =>
-        report(2, "{name} isn't a drawing, and may be the outline, so it wasn't replaced")
-      OverwritesOutline(:as_draft(name)) => report(
-        2,
-        "{name} is the outline, and its name is reserved for this program's drafts. Rename it",
-      )
-      saving.NotOurs(file) => report(2, not_ours(file))
+      saving.Refusal(refusal) => report(2, not_saved(refusal))
       io.Error(e) => report(2, "{e}")
     }
   }

@@ -154,9 +154,9 @@ test "when several files are in the way, they're reported in a fixed order" {
   expect_denied("parts-4.svg", outline)
   io.remove("out/parts-4.svg")
 
-  expect save("out", sheets, assembly, outline) fails OverwritesOutline.surely
+  expect save("out", sheets, assembly, outline) fails Refusal.is_outline
   io.rename("out/parts-1.svg", "out/.mobile-draft-1")
-  expect save("out", sheets, assembly, outline) fails OverwritesOutline.as_draft(".mobile-draft-1")
+  expect save("out", sheets, assembly, outline) fails Refusal.draft_is_outline(".mobile-draft-1")
   io.rename("out/.mobile-draft-1", "family")
 
   for name in ["assembly.svg", "parts-2.svg", "parts-3.svg"] {
@@ -165,7 +165,7 @@ test "when several files are in the way, they're reported in a fixed order" {
   }
 
   for name in ["parts-2.svg", "assembly.svg"] {
-    expect save("out", sheets, assembly, outline) fails NotOurs { name }
+    expect save("out", sheets, assembly, outline) fails Refusal.not_ours(name)
     io.remove("out/{name}")
   }
 
