@@ -7,54 +7,52 @@ printf 'Ann\n  Bo\n  Cy\n' > family
 grep -q '>Ann<' out/parts.svg
 "$PROGRAM" --help | grep -q usage
 
-# The outline is never saved over, however it's reached.
+# usage: expect_refused MESSAGE FILE OUTLINE
+# Expects a run on OUTLINE to exit with 2 and MESSAGE, and to leave the names that are in FILE.
 expect_refused() {
   status=0
-  "$PROGRAM" "$@" -w 1800 -o out 2> error || status=$?
+  "$PROGRAM" "$3" -w 1800 -o out 2> error || status=$?
   test "$status" = 2
-  grep -q "$message" error
-  cmp family "out/$name"
+  grep -q "$1" error
+  cmp family "$2"
 }
 
-for name in parts.svg assembly.svg; do
-  cp family "out/$name"
-  ln -sf "out/$name" link
-  message='saved over the outline'
-  expect_refused "./out/../out/$name"
-  expect_refused link
-  expect_refused - < "out/$name"
+# The outline is never saved over, however it's reached.
+for file in out/parts.svg out/assembly.svg; do
+  cp family "$file"
+  ln -sf "$file" link
+  expect_refused 'saved over the outline' "$file" "./out/../$file"
+  expect_refused 'saved over the outline' "$file" link
+  expect_refused 'saved over the outline' "$file" - < "$file"
 
-  message='may be the outline'
-  cat "out/$name" | expect_refused -
-  head -n 2 "out/$name" | expect_refused /dev/stdin
-  { read -r _heading; expect_refused -; } < "out/$name"
+  cat "$file" | expect_refused 'may be the outline' "$file" -
+  head -n 2 "$file" | expect_refused 'may be the outline' "$file" /dev/stdin
+  { read -r _heading; expect_refused 'may be the outline' "$file" -; } < "$file"
 done
 
 # Nor is a file that's no longer the outline, until it's emptied.
-message="doesn't have the title"
-expect_refused - < family
+expect_refused "doesn't have the title" out/assembly.svg - < family
 : > out/parts.svg
 : > out/assembly.svg
 "$PROGRAM" - -w 1800 -o out < family
 grep -q '>Ann<' out/parts.svg
 
 # A draft's name is no excuse to remove the outline, unless a pipe has hidden where it came from.
-name=.mobile-draft-1
-message='is the outline'
-cp family "out/$name"
-ln -sf "out/$name" link
-expect_refused "out/$name"
-expect_refused link
-expect_refused - < "out/$name"
-expect_refused /dev/stdin < "out/$name"
-cat "out/$name" | "$PROGRAM" - -w 1800 -o out
-test ! -e "out/$name"
+draft=out/.mobile-draft-1
+cp family "$draft"
+ln -sf "$draft" link
+expect_refused 'is the outline' "$draft" "$draft"
+expect_refused 'is the outline' "$draft" link
+expect_refused 'is the outline' "$draft" - < "$draft"
+expect_refused 'is the outline' "$draft" /dev/stdin < "$draft"
+cat "$draft" | "$PROGRAM" - -w 1800 -o out
+test ! -e "$draft"
 
 # So it is with a link to an outline in the folder. Other such links go, but not their files.
 cp family out/names
-ln -s names "out/$name"
-expect_refused "out/$name"
-expect_refused - < "out/$name"
+ln -s names "$draft"
+expect_refused 'is the outline' "$draft" "$draft"
+expect_refused 'is the outline' "$draft" - < "$draft"
 ln -s ../family out/.mobile-draft-2
 ln -s .mobile-draft-3 out/.mobile-draft-3
 "$PROGRAM" family -w 1800 -o out
