@@ -1,18 +1,16 @@
 """Asks Chromium how it draws things. A script that imports this is skipped without it."""
 import html
 import json
-import os
 import pathlib
 import re
 import shutil
 import subprocess
-import sys
+
+from skipping import skip
 
 CHROMIUM = shutil.which("chromium") or shutil.which("chromium-browser")
 if not CHROMIUM:
-    with open(os.environ["SKIP_FILE"], "w") as reason:
-        reason.write("Chromium isn't installed")
-    sys.exit()
+    skip("Chromium isn't installed")
 
 
 def evaluate(body, expression):

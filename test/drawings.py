@@ -21,9 +21,9 @@ def position(element, x="x", y="y"):
 
 
 def is_inside(outline, x, y):
-    """A tag's outline is convex and clockwise."""
     edges = zip(outline, outline[1:] + outline[:1])
-    return all((x1 - x0) * (y - y0) > (y1 - y0) * (x - x0) for (x0, y0), (x1, y1) in edges)
+    crossings = [a + (y - b) * (c - a) / (d - b) for (a, b), (c, d) in edges if (b > y) != (d > y)]
+    return sum(crossing > x for crossing in crossings) % 2 == 1
 
 
 class Page:

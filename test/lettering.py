@@ -1,20 +1,18 @@
 #!/usr/bin/env python3
 """Sets the lettering of parts.svg in real fonts, and checks that it fits its tags."""
 import glob
-import os
-import sys
 import unicodedata
 
-from drawings import Page, is_inside, position, run
+from drawings import position
 from font import read_glyphs
+from ink import check_ink, tags_for
+from skipping import skip
 
 
 def read_font(name):
     paths = glob.glob(f"/usr/share/fonts/**/{name}", recursive=True)
     if not paths:
-        with open(os.environ["SKIP_FILE"], "w") as reason:
-            reason.write(f"{name} isn't installed")
-        sys.exit()
+        skip(f"{name} isn't installed")
     return read_glyphs(paths[0])
 
 
@@ -38,35 +36,22 @@ def set_line(line):
     return width, (min(edges), top, max(edges), bottom)
 
 
-def check_tag(tag, text_size):
-    widest, above = 0, 0
-    for line in tag.lines:
-        width, (left, top, right, bottom) = set_line(line)
-        widest = max(widest, width)
-        corners = [(x, y) for x in (left, right) for y in (top, bottom)]
-        assert all(is_inside(tag.outline, x, y) for x, y in corners), f"{line.text} is on its tag"
-        for _, y in tag.holes.values():
-            assert y + 1 < top or bottom < y - 1, f"{line.text} is clear of the holes"
-        assert above < top, f"{line.text} is clear of the line above"
-        above = bottom
+def check_widths(tag, widths, text_size):
+    for line, width in zip(tag.lines, widths):
         assert " " not in line.text or width < 7.05 * text_size, f"{line.text} is wrapped"
 
     # The margin is 4 mm, and ASCII is measured and not estimated, so it isn't much more.
-    half_width = max(x for x, _ in tag.outline)
+    half_width, widest = max(x for x, _ in tag.outline), max(widths)
     assert half_width - widest / 2 > 3.5, f"{tag.name} has its margin"
     if tag.name.isascii() and half_width > 12:
         assert half_width - widest / 2 < 5.5, f"{tag.name} wastes no room"
 
 
 def check(names, text_size):
-    # Each name is given with a child and without, since that changes its tag's height. They're
-    # nested, because one very long arm would be slow to design.
-    outline = "".join(f"{' ' * depth}{name}\n" * 2 for depth, name in enumerate(names + ["I"]))
-    run(outline, "--sheet-weight", 600, "--text-size", text_size)
-    tags = [part for part in Page("out/parts.svg").parts() if part.kind == "tag"]
-    assert len(tags) == 2 * len(names) + 2
-    for tag in tags:
-        check_tag(tag, text_size)
+    for tag in tags_for(names, 600, text_size):
+        widths, boxes = zip(*map(set_line, tag.lines))
+        check_ink(tag, boxes)
+        check_widths(tag, widths, text_size)
 
 
 # Forty of a character, at the largest size, show an error of a few thousandths in its width.

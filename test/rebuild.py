@@ -8,7 +8,7 @@ import re
 import sys
 import unicodedata
 
-from drawings import SVG, Page, Part, position, run
+from drawings import SVG, Page, Part, is_inside, position, run
 
 DEFAULTS = {"string-weight": 200, "text-size": 12, "gap": 10, "sheet-width": 600}
 
@@ -54,12 +54,6 @@ def check_for_cutting(part, text_size):
         else:
             assert paint == ("none", "#f00"), "outlines and holes are red lines, to be cut"
     assert all(float(line.get("font-size")) == text_size for line in part.lines)
-
-
-def is_inside(outline, x, y):
-    edges = zip(outline, outline[1:] + outline[:1])
-    crossings = [a + (y - b) * (c - a) / (d - b) for (a, b), (c, d) in edges if (b > y) != (d > y)]
-    return sum(crossing > x for crossing in crossings) % 2 == 1
 
 
 def check_numbers_show(diagram):
