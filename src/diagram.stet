@@ -3,6 +3,7 @@ import markup
 import ./balance { Weight }
 import ./beds { Place }
 import ./design { Design }
+import ./directions
 import ./geometry { Point, mm }
 import ./lettering
 import ./mobiles { Cord, Mobile, Part }
@@ -159,7 +160,7 @@ fn describe(mobile: Mobile, cord: Cord, places: [Place]?) -> Text {
 fn part_name(part: Part) -> Text {
   match part.kind {
     :ring => "ring"
-    :tag(label) => lettering.isolated(label.name)
+    :tag(label) => directions.isolated(label.name)
     :arm => "arm {part.holes[0].number}"
   }
 }

@@ -17,9 +17,10 @@ const ascii_widths = [
   1139, 1139, 682, 1024, 569, 1139, 1024, 1479, 1024, 1024, 1024, 684, 532, 684, 1196,
 ]
 
-// The Latin, Greek and Cyrillic letters of most European languages, with dashes and quotes. Others
-// may be drawn in a different font, so they're given more room.
-fn is_common(c: Char) -> Bool {
+// The Latin, Greek and Cyrillic letters of most European languages, with dashes and quotes.
+// This decides two things. Other characters may be drawn in a different font, so they're given more
+// room. They may also turn text around, so `directions.isolated` gives them marks of direction.
+pub fn is_common(c: Char) -> Bool {
   match c {
     'ΐ' | 'ΰ' => false
     ' '..='\u{17f}' | '\u{386}'..='\u{3ce}' | '\u{400}'..='\u{45f}' | '\u{2010}'..='…' => true
@@ -78,81 +79,34 @@ pub fn width(text: Str, size: Int) -> Int {
 // The room that a line needs. Its baseline is measured from its top.
 pub data Extent { baseline: Int, height: Int }
 
-// An uncommon letter may have two accents, or a long tail. Marks pile up as the font sees fit, and
-// in DejaVu Sans a shadda with a vowel reaches 1.7 times the size.
+// The room above and below a line's baseline, in tenths of its text size. An uncommon letter may
+// have two accents, or a long tail. Marks pile up as the font sees fit, and in DejaVu Sans a shadda
+// with a vowel reaches 1.7 times the size.
+table Letters | tenths_above: Int | tenths_below: Int {
+  common      | 9                 | 3
+  uncommon    | 11                | 4
+  with_marks  | 20                | 10
+}
+
 pub fn extent(text: Str, size: Int) -> Extent {
+  letters = letters_in(text)
+  Extent {
+    baseline: size * letters.tenths_above / 10,
+    height: size * (letters.tenths_above + letters.tenths_below) / 10,
+  }
+}
+
+fn letters_in(text: Str) -> Letters {
   composed = unicode.nfc(text).char_list()
 
   // Both forms count, since composing takes a few letters apart, such as a shin with its dot.
-  has_marks = composed.any(is_mark) and text.char_list().any(is_mark)
-  (above, below) = if has_marks {
-    (20, 10)
-  } else if composed.all(is_common) {
-    (9, 3)
-  } else {
-    (11, 4)
-  }
-
-  Extent { baseline: size * above / 10, height: size * (above + below) / 10 }
+  if composed.any(is_mark) and text.char_list().any(is_mark) { return :with_marks }
+  if composed.all(is_common) { :common } else { :uncommon }
 }
 
 // A mark that's drawn on its letter. One that only chooses a form, as for an emoji, is invisible.
 fn is_mark(c: Char) -> Bool {
   unicode.category(c) is :nonspacing_mark and not unicode.is_default_ignorable(c)
-}
-
-pub type Direction = left_to_right | right_to_left
-
-// Text runs in the direction of its first letter.
-pub fn direction(text: Str) -> Direction {
-  first = text.char_list().first_where(c => unicode.is_letter(c)) else return :left_to_right
-  if is_right_to_left(first) { :right_to_left } else { :left_to_right }
-}
-
-// The blocks that Unicode keeps for Hebrew, Arabic and the like, and the right-to-left mark.
-fn is_right_to_left(c: Char) -> Bool {
-  match c {
-    '\u{590}'..='\u{8ff}' | '\u{200f}' | '\u{fb1d}'..='\u{fdff}' | '\u{fe70}'..='\u{fefe}' => true
-    '\u{10800}'..='\u{10fff}' | '\u{1e800}'..='\u{1efff}' => true
-    else => false
-  }
-}
-
-// Lets text run in its own direction in a longer line, without reordering what's around it.
-pub fn isolated(text: Str) -> Text {
-  chars = text.char_list()
-  if chars.all(is_common) { return text }
-
-  // U+2068 leaves the direction to the viewer, which can be misled by an uncommon sign at the
-  // start.
-  (lead, _) = unicode.split_prefix_where(text, c => {
-    not unicode.is_letter(c) or unicode.category(c) is :modifier_letter
-  })
-
-  opener = match direction(text) {
-    _ if lead.char_list().all(is_common) or not chars.any(is_right_to_left) => '\u{2068}'
-    :left_to_right => '\u{2066}'
-    :right_to_left => '\u{2067}'
-  }
-
-  "{opener}{with_isolates_paired(text)}\u{2069}"
-}
-
-// Pasted text can have half of an isolate, which would pair up with the one that's put around it.
-fn with_isolates_paired(text: Str) -> Text {
-  var paired = "", open = 0
-  for c in text.chars {
-    match c {
-      '\u{2066}'..='\u{2068}' => open += 1
-      '\u{2069}' if open == 0 => continue
-      '\u{2069}' => open -= 1
-      else => {}
-    }
-
-    paired.push_char(c)
-  }
-
-  paired + "\u{2069}".repeat(open)
 }
 
 // Breaks the text at spaces. A word that's wider than `limit` gets a line to itself.

@@ -1,10 +1,11 @@
 // Sizes the name tags, and the ring that the mobile hangs from.
+import ./directions { Direction }
 import ./geometry { Point, mm }
 import ./hierarchy { Label }
 import ./lettering
 
 // A line of text that's centred on its tag. Its direction is that of its whole name or caption.
-pub data Line { text: Text, baseline: Int, size: Int, direction: lettering.Direction }
+pub data Line { text: Text, baseline: Int, size: Int, direction: Direction }
 
 // A flat shape that's the same on its left and right, so it hangs straight from a hole on its
 // centre line. The middle of its top edge is at (0, 0). Its height is a whole number of
@@ -39,7 +40,7 @@ pub const ring = Tag {
 pub fn for_label(label: Label, text_size: Int, has_lower_hole: Bool) -> Tag {
   var lines = List<Line>(), top = hole_margin, widest = 0
   for (text, size) in [(label.name, text_size), (label.caption, text_size * 5 / 8)] {
-    direction = lettering.direction(text)
+    direction = directions.of(text)
     for line in lettering.wrap(text, size, line_limit_in_ems * text_size) {
       widest = max(widest, lettering.width(line, size))
       extent = lettering.extent(line, size)

@@ -80,11 +80,7 @@ test "a capital with two accents is clear of the hole above it" {
 
 test "a name and its caption each run as their first letter does, on every line" {
   (name, caption, ways) = each(
-    (
-      "שרה Featherstonehaugh",
-      "3 May",
-      [lettering.Direction.right_to_left, :right_to_left, :left_to_right],
-    ),
+    ("שרה Featherstonehaugh", "3 May", [Direction.right_to_left, :right_to_left, :left_to_right]),
     ("Featherstonehaugh שרה", "3 مايو", [:left_to_right, :left_to_right, :right_to_left]),
     ("(أحمد)", "1901–1987 1902–1988", [:right_to_left, :left_to_right, :left_to_right]),
   )
