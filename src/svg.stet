@@ -1,9 +1,9 @@
 // What the two drawings share. Both are at full size, with a millimetre as their unit.
 import markup
+import ./directions { Direction }
 import ./geometry { Point }
 import ./lettering
 import ./mobiles { Hole, Part }
-import ./tags { Line }
 
 type Millimetres = Decimal(2)
 
@@ -55,9 +55,25 @@ pub table Anchor | word: Str {
 }
 
 // `at` is on the baseline.
-pub fn text(words: Str, at: Point, size: Int, anchor: Anchor = :start) -> Html {
+pub fn text(
+  words: Str,
+  at: Point,
+  size: Int,
+  anchor: Anchor = :start,
+  direction: Direction = :left_to_right,
+) -> Html {
   (x, y) = (number(at.x), number(at.y))
-  "<text x=\"{x}\" y=\"{y}\" font-size=\"{number(size)}\" text-anchor=\"{anchor.word}\">{words}</text>\n"
+
+  // None leaves an attribute out. Some viewers heed `direction` only if `unicode-bidi` is set too.
+  (way, bidi): (Literal?, Literal?) = match direction {
+    :left_to_right => (none, none)
+    :right_to_left => ("rtl", "embed")
+  }
+
+  """
+    <text x="{x}" y="{y}" font-size="{number(size)}" text-anchor="{anchor.word}" direction="{way}" unicode-bidi="{bidi}">{words}</text>
+
+    """
 }
 
 pub fn circle(centre: Point, radius: Int) -> Html {
@@ -93,19 +109,6 @@ pub fn number_place(part: Part, hole: Hole) -> Point {
   hole.at.plus(offset)
 }
 
-// Some viewers heed `direction` only if `unicode-bidi` is set too.
-fn tag_line(line: Line) -> Html {
-  if line.direction is :left_to_right {
-    return text(line.text, Point { x: 0, y: line.baseline }, line.size, :middle)
-  }
-
-  (y, size) = (number(line.baseline), number(line.size))
-  """
-    <text x="0" y="{y}" font-size="{size}" text-anchor="middle" direction="rtl" unicode-bidi="embed">{line.text}</text>
-
-    """
-}
-
 // The number of each hole, and then the name if there is one.
 pub fn engraving(part: Part) -> List<Html> {
   var texts = part.holes.map(hole => {
@@ -113,7 +116,10 @@ pub fn engraving(part: Part) -> List<Html> {
   })
 
   if part.shape is :tag(tag) {
-    for line in tag.lines { texts.push(tag_line(line)) }
+    for line in tag.lines {
+      baseline = Point { x: 0, y: line.baseline }
+      texts.push(text(line.text, baseline, line.size, :middle, line.direction))
+    }
   }
 
   texts

@@ -45,3 +45,11 @@ test "the numbers fit on an arm, wherever its pivot is" (spacing: [Spacing; 2], 
   arm = arms.carrying(arms.Bar { span: places[2] }, loads, Materials { sheet: 300, string: 0 })
   expect_legible(:arm(arm), places.map(x => arm.bar.hole(x)) + [arm.pivot_hole()])
 }
+
+test "only right-to-left text has attributes for its direction" {
+  at = Point { x: 0, y: 250 }
+  start = `<text x="0" y="2.5" font-size="1" text-anchor="middle"`
+  expect text("Jo", at, 100, :middle).text() == "{start}>Jo</text>\n"
+  expect text("דן", at, 100, :middle, :right_to_left).text()
+    == "{start} direction=\"rtl\" unicode-bidi=\"embed\">דן</text>\n"
+}
