@@ -13,18 +13,16 @@ pub data Sheets { width: Int, height: Int, places: List<Place> }
 
 pub fn Sheets.count(self) -> Size { @places.map(place => place.sheet + 1).max() else 0 }
 
-pub fn lay_out_on_bed(mobile: Mobile, bed: Bed) -> Sheets {
+pub fn on_bed(mobile: Mobile, bed: Bed) -> Sheets {
   claim result.width == bed.width * mm and result.height == bed.height * mm
   claim beds.is_packed(mobile.boxes(), result.places, bed)
 
   Sheets { width: bed.width * mm, height: bed.height * mm, places: beds.pack(mobile.boxes(), bed) }
 }
 
-// Packs the parts in rows on one sheet, with the tallest first. It's only wider than `widest` if a
-// part needs that.
-pub fn lay_out(mobile: Mobile, widest: Int) -> Sheets { pack(mobile.boxes(), widest) }
-
-fn pack(boxes: [Bounds], widest: Int) -> Sheets {
+// Places the parts' boxes in rows, with the tallest first. The sheet is only wider than `widest` if
+// a part needs that.
+pub fn on_one_sheet(boxes: [Bounds], widest: Int) -> Sheets {
   limit = max(widest, (boxes.map(box => box.width()).max() else 0) + 2 * spacing)
   var origins = List.filled(boxes.size, Point { x: 0, y: 0 })
   var x = spacing, y = spacing, right = 0, bottom = 0
@@ -69,7 +67,7 @@ type Width = Int where 100 <= it <= 2000
 
 test "parts are on the sheet and apart from each other" (sizes: List<(u16, u16)>, widest: Width) {
   boxes = sizes.map(((w, h)) => Bounds { left: -7, top: 3, right: Int(w), bottom: Int(h) + 3 })
-  sheet = pack(boxes, widest * mm)
+  sheet = on_one_sheet(boxes, widest * mm)
   if boxes.all(box => box.width() + 6 * mm <= widest * mm) { expect sheet.width <= widest * mm }
   for i, box in boxes {
     (x, y) = (sheet.places[i].origin.x + box.left, sheet.places[i].origin.y + box.top)

@@ -10,7 +10,7 @@ import ./design { Design }
 import ./diagram
 import ./file_names
 import ./geometry { mm }
-import ./hierarchy
+import ./hierarchy { Member }
 import ./saving { Drawing }
 import ./tiers
 
@@ -62,50 +62,57 @@ fn read_outline(path: Path?) -> (List<u8>, io.Stat?) {
   (file.read_all(), file.stat())
 }
 
+// What a run saves and reports. `sheets_summary` is how the report describes the sheets.
+data Output {
+  plan: Design,
+  sheets: List<Drawing>,
+  assembly: Text,
+  sheets_summary: Text,
+  warning: Text? = none,
+}
+
 fn run(options: Options) {
-  folder = options.out.path()
   (outline, source) = read_outline(options.outline.path())
   members = hierarchy.parse(outline)
-
-  plan = if options.bed is some(bed) {
-    design.for_bed(members, options.settings(), bed)
+  output = if options.bed is some(bed) {
+    output_for_bed(members, options.settings(), bed)
   } else {
-    design.for_hierarchy(members, options.settings())
+    output_for_one_sheet(members, options.settings(), options.sheet_width else default_sheet_width)
   }
 
-  if options.bed is some(bed) {
-    save_for_bed(plan, bed, folder, source)
-  } else {
-    save_on_one_sheet(plan, options.sheet_width else default_sheet_width, folder, source)
-  }
+  saving.save(options.out.path(), output.sheets, output.assembly, source)
 
-  if options.string_step is not none { Console.print(diagram.string_counts(plan.mobile)) }
+  Console.print(diagram.summary(output.plan))
+  Console.print("Saved {file_names.diagram}, and {output.sheets_summary}.")
+  if output.warning is some(warning) { io.print_error("mobile: warning: {warning}") }
+  if options.string_step is not none { Console.print(diagram.string_counts(output.plan.mobile)) }
 }
 
-fn save_on_one_sheet(plan: Design, width: SheetWidth, folder: Path, source: io.Stat?) {
-  sheet = cutting.lay_out(plan.mobile, width * mm)
-  parts = Drawing { name: file_names.only_sheet, text: cutting.draw(plan.mobile, sheet, 0) }
-  saving.save(folder, [parts], diagram.draw(plan), source)
-
-  Console.print(diagram.summary(plan))
-  size = "{sheet.width / mm} by {sheet.height / mm} mm"
-  Console.print("Saved {file_names.diagram}, and {parts.name} at {size}.")
-  if sheet.width > width * mm {
-    io.print_error("mobile: warning: a part is too long for a sheet {width} mm wide")
+fn output_for_one_sheet(members: [Member], settings: Settings, width: SheetWidth) -> Output {
+  plan = design.for_hierarchy(members, settings)
+  sheet = cutting.on_one_sheet(plan.mobile.boxes(), width * mm)
+  is_widened = sheet.width > width * mm
+  Output {
+    sheets: [Drawing { name: file_names.only_sheet, text: cutting.draw(plan.mobile, sheet, 0) }],
+    assembly: diagram.draw(plan),
+    sheets_summary: "{file_names.only_sheet} at {sheet.width / mm} by {sheet.height / mm} mm",
+    warning: if is_widened { "a part is too long for a sheet {width} mm wide" } else { none },
+    plan,
   }
 }
 
-fn save_for_bed(plan: Design, bed: Bed, folder: Path, source: io.Stat?) {
-  sheets = cutting.lay_out_on_bed(plan.mobile, bed)
-  drawings = List.filled_by(sheets.count(), at => {
-    Drawing { name: file_names.numbered_sheet(at), text: cutting.draw(plan.mobile, sheets, at) }
-  })
-
-  saving.save(folder, drawings, diagram.draw(plan, sheets.places), source)
-
-  count = drawings.size.with_noun("sheet", "sheets")
-  Console.print(diagram.summary(plan))
-  Console.print("Saved {file_names.diagram}, and {count} of {bed.width} by {bed.height} mm.")
+fn output_for_bed(members: [Member], settings: Settings, bed: Bed) -> Output {
+  plan = design.for_bed(members, settings, bed)
+  sheets = cutting.on_bed(plan.mobile, bed)
+  count = sheets.count()
+  Output {
+    sheets: List.filled_by(count, at => {
+      Drawing { name: file_names.numbered_sheet(at), text: cutting.draw(plan.mobile, sheets, at) }
+    }),
+    assembly: diagram.draw(plan, sheets.places),
+    sheets_summary: "{count.with_noun("sheet", "sheets")} of {bed.width} by {bed.height} mm",
+    plan,
+  }
 }
 
 fn too_large(tag: design.TagTooLarge) -> Text {

@@ -138,11 +138,11 @@ test "each option is used, and has the default that README.md gives" with scenar
   settings = Settings { materials, text_size: text_size * 100, gap: gap * 100 }
   outline = "Ann\n  Bo\n  Cy\n    Di\n"
   plan = design.for_hierarchy(hierarchy.parse(outline), settings)
+  sheet = cutting.on_one_sheet(plan.mobile.boxes(), sheet_width * 100)
   with_tool(() => {
     expect run_command("- -w 700 -o out {options}", input: outline).exit_code == 0
     expect saved("out/assembly.svg") == diagram.draw(plan)
-    expect saved("out/parts.svg")
-      == cutting.draw(plan.mobile, cutting.lay_out(plan.mobile, sheet_width * 100), 0)
+    expect saved("out/parts.svg") == cutting.draw(plan.mobile, sheet, 0)
   })
 }
 
