@@ -11,6 +11,7 @@ import ./diagram
 import ./file_names
 import ./geometry { mm }
 import ./hierarchy { Member }
+import ./messages
 import ./saving { Drawing }
 import ./tiers
 
@@ -115,28 +116,6 @@ fn output_for_bed(members: [Member], settings: Settings, bed: Bed) -> Output {
   }
 }
 
-fn too_large(tag: design.TagTooLarge) -> Text {
-  size = "{tag.width / mm} by {tag.height / mm} mm"
-  "this name's tag is {size}, which doesn't fit the bed with {beds.spacing / mm} mm around it"
-}
-
-fn no_way(family: tiers.NoWayFound) -> Text {
-  names = if family.is_top { "the top names" } else { "this name's children" }
-  "no way was found to hang {names} from arms that fit the bed. Try a smaller --text-size or --gap"
-}
-
-fn not_saved(refusal: saving.Refusal) -> Text {
-  match refusal {
-    :is_outline => "a drawing would be saved over the outline"
-    :may_be_outline(name) => "{name} isn't a drawing, and may be the outline, so it wasn't replaced"
-    :draft_is_outline(name) =>
-      "{name} is the outline, and its name is reserved for this program's drafts. Rename it"
-    :not_ours(name) =>
-      "{name} doesn't have the title that this program gives it, so it wasn't replaced. "
-        + "Move it, or choose another folder"
-  }
-}
-
 fn report(exit_code: u8, message: Str) -> u8 {
   io.report(exit_code, "mobile: {system.unquoted_line(message)}")
 }
@@ -145,12 +124,10 @@ fn main() -> u8 {
   options = cli.read<Options>("mobile") catch e { return cli.report(e) }
   run(options) catch failure {
     return match failure {
-      hierarchy.OutlineError(:empty) => report(1, "the outline has no names")
-      hierarchy.OutlineError(:bad_line(number, problem)) =>
-        report(1, "line {number}: {problem.message}")
-      design.TagTooLarge(tag) => report(1, "line {tag.line}: {too_large(tag)}")
-      tiers.NoWayFound(family) => report(1, "line {family.line}: {no_way(family)}")
-      saving.Refusal(refusal) => report(2, not_saved(refusal))
+      hierarchy.OutlineError(mistake) => report(1, messages.bad_outline(mistake))
+      design.TagTooLarge(tag) => report(1, messages.tag_too_large(tag))
+      tiers.NoWayFound(family) => report(1, messages.no_way_found(family))
+      saving.Refusal(refusal) => report(2, messages.not_saved(refusal))
       io.Error(e) => report(2, "{e}")
     }
   }
