@@ -121,7 +121,7 @@ pub fn for_bed(members: [Member], settings: Settings, bed: Bed) -> Design {
 
   families = hierarchy.families(members)
   for at, member in members {
-    tag = tags.for_label(member.label, settings.text_size, not families[at + 1].is_empty())
+    tag = tags.for_member(member.label, settings.text_size, families[at + 1].size)
     if not bed.holds(2 * tag.half_width, tag.height) {
       fail TagTooLarge { line: member.line, width: 2 * tag.half_width, height: tag.height }
     }
@@ -233,7 +233,7 @@ fn branch_for(at: Size, kind: Kind, children: [Branch], settings: Settings, rows
   match kind {
     :ring => branches.from_tag(tags.ring, children.first(), settings)
     :tag(label) => {
-      tag = tags.for_label(label, settings.text_size, has_lower_hole: not children.is_empty())
+      tag = tags.for_member(label, settings.text_size, children.size)
       branches.from_tag(tag, children.first(), settings)
     }
     :arm => match rows {

@@ -37,6 +37,11 @@ pub const ring = Tag {
   opening: Opening { y: 12 * mm, radius: 7 * mm },
 }
 
+// However many children a name has, they hang by one string from a hole at the bottom of its tag.
+pub fn for_member(label: Label, text_size: Int, child_count: Size) -> Tag {
+  for_label(label, text_size, has_lower_hole: child_count > 0)
+}
+
 pub fn for_label(label: Label, text_size: Int, has_lower_hole: Bool) -> Tag {
   var lines = List<Line>(), top = hole_margin, widest = 0
   for (text, size) in [(label.name, text_size), (label.caption, text_size * 5 / 8)] {

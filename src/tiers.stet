@@ -83,9 +83,9 @@ fn least_where(last: Size, passes: fn(Size) -> Bool) -> Size {
 }
 
 fn Planner.hang_member(self, at: Size, aim: Aim) -> Hung fails NoWayFound {
-  has_children = not @families[at + 1].is_empty()
-  tag = tags.for_label(@members[at].label, @settings.text_size, has_lower_hole: has_children)
-  if not has_children {
+  children = @families[at + 1]
+  tag = tags.for_member(@members[at].label, @settings.text_size, children.size)
+  if children.is_empty() {
     return Hung { branch: branches.from_tag(tag, none, @settings), chains: [] }
   }
 
