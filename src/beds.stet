@@ -1,5 +1,6 @@
 // The cutter's bed, and how parts are packed on sheets of its size.
 import ./geometry { Bounds, Point, mm }
+import ./positions
 
 // The least room between a part and a sheet's edge, or another part.
 pub const spacing = 3 * mm
@@ -70,8 +71,7 @@ pub spec fn is_packed(boxes: [Bounds], places: [Place], bed: Bed) -> Bool {
 pub fn pack(boxes: [Bounds], bed: Bed) -> List<Place> {
   claim is_packed(boxes, result, bed)
 
-  order =
-    List.filled_by(boxes.size, at => at).sorted_by(at => (-boxes[at].height(), -boxes[at].width()))
+  order = positions.sorted_by(boxes, box => (-box.height(), -box.width()))
   places = pack_in_order(order.map(at => boxes[at]), bed)
   turns(order).map(turn => places[turn])
 }

@@ -3,6 +3,7 @@ import markup
 import ./beds { Bed, Place, spacing }
 import ./geometry { Bounds, Point, mm }
 import ./mobiles { Mobile }
+import ./positions
 import ./svg
 
 // Later runs know a parts drawing by this, so changing it would leave old sheets in their folders.
@@ -26,7 +27,7 @@ pub fn on_one_sheet(boxes: [Bounds], widest: Int) -> Sheets {
   limit = max(widest, (boxes.map(box => box.width()).max() else 0) + 2 * spacing)
   var origins = List.filled(boxes.size, Point { x: 0, y: 0 })
   var x = spacing, y = spacing, right = 0, bottom = 0
-  for at in List.filled_by(boxes.size, at => at).sorted_by(at => -boxes[at].height()) {
+  for at in positions.sorted_by(boxes, box => -box.height()) {
     box = boxes[at]
     if x + box.width() + spacing > limit {
       x = spacing

@@ -1,6 +1,7 @@
 // Looks for a compact way to hang an arm's children, by changing their order and their drops.
 // Any row gives a branch that balances and turns freely, so the search can't make one unsound.
 import ./branches { Branch, Settings, Slot }
+import ./positions
 
 // What a millimetre of height costs, where a millimetre of width costs 100.
 pub type HeightPrice = Int where it > 0
@@ -68,8 +69,7 @@ fn best_of(children: [Branch], starts: [List<Slot>], settings: Settings, goal: G
 
 // A level row, and one that has every other child below its neighbours.
 fn starting_rows(children: [Branch], settings: Settings) -> List<List<Slot>> {
-  level = branches.level_row(children.size)
-  shortest_first = level.map(slot => slot.child).sorted_by(child => layers(children[child]))
+  shortest_first = positions.sorted_by(children, child => layers(child))
   upper_count = children.size / 2
   drop = drop_below(children[shortest_first[upper_count - 1]], settings)
   zigzag = List.filled_by(children.size, at => if at % 2 == 1 {
@@ -78,14 +78,13 @@ fn starting_rows(children: [Branch], settings: Settings) -> List<List<Slot>> {
     Slot { child: shortest_first[upper_count + at / 2], drop }
   })
 
-  [level, zigzag]
+  [branches.level_row(children.size), zigzag]
 }
 
 // The widest child is in the middle, below the rest. Those zigzag outward on each side, narrowest
 // first, so each one clears the strings beside it and adds only its own clearance to the span.
 fn winged_row(children: [Branch], settings: Settings) -> List<Slot> {
-  var order =
-    List.filled_by(children.size, child => child).sorted_by(child => children[child].sweep.width())
+  var order = positions.sorted_by(children, child => child.sweep.width())
   widest = order.pop() else panic("an arm has children")
 
   // They go to the left and right in turn, two high and then two low.

@@ -6,6 +6,7 @@ import ./beds { Bed }
 import ./branches { Branch, Settings, Slot }
 import ./geometry { mm }
 import ./hierarchy { Member }
+import ./positions
 import ./search { HeightPrice }
 import ./tags
 
@@ -112,8 +113,7 @@ fn Planner.hang_family(self, family: Size, aim: Aim) -> Hung fails NoWayFound {
 // A string has to pass every child but the lowest, so only one may be too wide for that.
 fn Planner.make_room(self, family: Size, edit hung: [Hung]) {
   for price in narrowing_prices {
-    narrowest_first =
-      List.filled_by(hung.size, child => child).sorted_by(child => hung[child].branch.sweep.width())
+    narrowest_first = positions.sorted_by(hung, child => child.branch.sweep.width())
     for child in narrowest_first {
       if hung.count(each => @is_too_wide(each)) <= 1 { return }
       if not @is_too_wide(hung[child]) { continue }
@@ -162,7 +162,7 @@ fn Planner.on_fewest_arms(self, family: Size, children: [Branch], price: HeightP
 // each arm, hangs below the rest of the next arm's row, so it needs no clearance there.
 // An arm takes one child even if that's beyond `span`, so that it has two strings.
 fn groups_within(clearances: [Int], span: Int) -> List<List<Int>> {
-  order = List.filled_by(clearances.size, child => child).sorted_by(child => -clearances[child])
+  order = positions.sorted_by(clearances, clearance => -clearance)
   var groups = List<List<Int>>(), group = copy order[..2], used = clearances[order[1]]
   for child in order[2..] {
     if used + clearances[child] > span {
