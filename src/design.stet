@@ -131,8 +131,8 @@ pub fn for_bed(members: [Member], settings: Settings, bed: Bed) -> Design {
   if plain.mobile.boxes().all(box => bed.holds(box.width(), box.height())) { return plain }
 
   plan = tiers.plan(members, settings, bed)
-  all_pieces = pieces.in_tiers(members, plan.tiers)
-  finish(all_pieces, lay_out(all_pieces, settings, :planned(plan.rows)), settings)
+  all_pieces = pieces.in_tiers(members, plan.arms_above)
+  finish(all_pieces, lay_out(all_pieces, settings, :planned(plan.rows_for(all_pieces))), settings)
 }
 
 fn finish(all_pieces: [Piece], layout: Layout, settings: Settings) -> Design {

@@ -75,23 +75,24 @@ pub fn for_hierarchy(members: [Member]) -> List<Piece> {
   in_tiers(members, members.map(member => if child_counts[member.family()] >= 2 { 1 } else { 0 }))
 }
 
-// `tiers` has the number of arms between each member's tag and its parent's. A tag is followed by
-// the arms for its children, each of which hangs from the one before.
-pub fn in_tiers(members: [Member], tiers: [Size]) -> List<Piece> {
-  require tiers.size == members.size
+// `arms_above` has the number of arms between each member's tag and its parent's. A tag is followed
+// by the arms for its children, each of which hangs from the one before. So an arm's first child
+// is any arm below it, and its tags come after that. The rows that `tiers.plan` makes rely on this.
+pub fn in_tiers(members: [Member], arms_above: [Size]) -> List<Piece> {
+  require arms_above.size == members.size
   claim labels(result.map(piece => piece.kind)) == members.map(member => member.label)
   claim is_tree(result) and keeps_family(result, members)
-  claim if tiers.all(tier => tier <= 1) { has_no_tiers(result) }
+  claim if arms_above.all(arms => arms <= 1) { has_no_tiers(result) }
 
   var arm_counts = List<Size>.filled(members.size + 1, 0)
   for at, member in members {
     invariant every i in 0..at {
-      members[i].family() < arm_counts.size and tiers[i] <= arm_counts[members[i].family()]
+      members[i].family() < arm_counts.size and arms_above[i] <= arm_counts[members[i].family()]
     }
 
-    invariant if tiers.all(tier => tier <= 1) { arm_counts.all(count => count <= 1) }
+    invariant if arms_above.all(arms => arms <= 1) { arm_counts.all(count => count <= 1) }
 
-    arm_counts[member.family()] = max(arm_counts[member.family()], tiers[at])
+    arm_counts[member.family()] = max(arm_counts[member.family()], arms_above[at])
   }
 
   // Each family has a holder, which is the ring or a tag.
@@ -104,7 +105,7 @@ pub fn in_tiers(members: [Member], tiers: [Size]) -> List<Piece> {
     invariant every i, tag in tag_places(pieces) { holders[i + 1] == tag }
     invariant every i, holder in holders { carries_for(pieces, holder + arm_counts[i], holder) }
 
-    add(edit pieces, :tag(member.label), holders[member.family()] + tiers[at])
+    add(edit pieces, :tag(member.label), holders[member.family()] + arms_above[at])
     holders.push(pieces.size - 1)
     add_arms(edit pieces, arm_counts[at + 1])
   }

@@ -6,24 +6,38 @@ import ./beds { Bed }
 import ./branches { Branch, Settings, Slot }
 import ./geometry { mm }
 import ./hierarchy { Member }
+import ./pieces { Piece }
 import ./positions
 import ./search { HeightPrice }
 import ./tags
 
-// `tiers` is for `pieces.in_tiers`. `rows` has a row for each of those pieces, empty but for arms.
-pub data Plan { tiers: List<Size>, rows: List<List<Slot>> }
+// `arms_above` has the number of arms between each member's tag and its parent's.
+pub type Plan { pub readonly arms_above: List<Size>, tiers: List<Tier> }
+
+// Returns a row for each of the pieces that `pieces.in_tiers` makes of this plan. Only an arm's has
+// any slots.
+pub fn Plan.rows_for(self, all_pieces: [Piece]) -> List<List<Slot>> {
+  // There's a tag for each member, in the members' order, as `in_tiers` claims.
+  member_tags = all_pieces.filter(piece => piece.kind is :tag(_))
+  var rows = List.filled(all_pieces.size, List<Slot>())
+  for tier in @tiers {
+    arm = member_tags[tier.members[0]].parent else panic("only the ring has no parent")
+    rows[arm] = tier.row
+  }
+
+  rows
+}
 
 // `line` is that of the children's parent, or else of the first name at the top.
 pub data NoWayFound { line: Int, is_top: Bool }
 
-// An arm, with the members whose tags hang from it. Its row counts any arm below it first.
-data Tier { members: List<Size>, row: List<Slot> }
+// An arm, with the one or more members whose tags hang from it. `depth` is 1 for a family's top
+// arm. The row numbers the arm's children as `pieces.in_tiers` lists them: any arm below comes
+// first, and then the tags, in the outline's order.
+data Tier { depth: Size, members: List<Size>, row: List<Slot> }
 
-// A family's arms, from the top down.
-data Chain { family: Size, tiers: List<Tier> }
-
-// A branch, with the chain of each family in it that has one.
-data Hung { branch: Branch, chains: List<Chain> }
+// A branch, with a tier for each arm in it, in any order.
+data Hung { branch: Branch, tiers: List<Tier> }
 
 type Style =
   | plain        // Each family has the fewest arms that fit.
@@ -50,20 +64,16 @@ pub fn plan(members: [Member], settings: Settings, bed: Bed) -> Plan {
 
   best = found.min_by(hung => branches.from_tag(tags.ring, hung.branch, settings).sweep.size())
     else panic("one was found")
-  plan_from(best.chains, members.size)
+  plan_from(best.tiers, members.size)
 }
 
-fn plan_from(chains: [Chain], member_count: Size) -> Plan {
-  var tiers = List<Size>.filled(member_count, 0)
-  var family_rows = List.filled(member_count + 1, List<List<Slot>>())
-  for chain in chains {
-    for above, tier in chain.tiers {
-      family_rows[chain.family].push(tier.row)
-      for member in tier.members { tiers[member] = above + 1 }
-    }
+fn plan_from(tiers: [Tier], member_count: Size) -> Plan {
+  var arms_above = List<Size>.filled(member_count, 0)
+  for tier in tiers {
+    for member in tier.members { arms_above[member] = tier.depth }
   }
 
-  Plan { tiers, rows: family_rows.flat_map(rows => [List<Slot>()] + rows) }
+  Plan { arms_above, tiers }
 }
 
 // A bar only gets longer and higher as its span grows.
@@ -87,11 +97,11 @@ fn Planner.hang_member(self, at: Size, aim: Aim) -> Hung fails NoWayFound {
   children = @families[at + 1]
   tag = tags.for_member(@members[at].label, @settings.text_size, children.size)
   if children.is_empty() {
-    return Hung { branch: branches.from_tag(tag, none, @settings), chains: [] }
+    return Hung { branch: branches.from_tag(tag, none, @settings), tiers: [] }
   }
 
-  Hung { branch, chains } = @hang_family(at + 1, aim)
-  Hung { branch: branches.from_tag(tag, branch, @settings), chains }
+  Hung { branch, tiers } = @hang_family(at + 1, aim)
+  Hung { branch: branches.from_tag(tag, branch, @settings), tiers }
 }
 
 fn Planner.hang_family(self, family: Size, aim: Aim) -> Hung fails NoWayFound {
@@ -107,7 +117,7 @@ fn Planner.hang_family(self, family: Size, aim: Aim) -> Hung fails NoWayFound {
   }
 
   top = chain else fail NoWayFound { line: @members[max(family - 1, 0)].line, is_top: family == 0 }
-  Hung { branch: top.branch, chains: top.chains + hung.flat_map(child => child.chains) }
+  Hung { branch: top.branch, tiers: top.tiers + hung.flat_map(child => child.tiers) }
 }
 
 // A string has to pass every child but the lowest, so only one may be too wide for that.
@@ -186,13 +196,15 @@ fn Planner.in_chain(
   price: HeightPrice,
 ) -> Hung? {
   var carried = List<Branch>(), tiers = List<Tier>()
-  for group in groups {
+  for arms_below, group in groups {
+    // `carried` starts with any arm below, so this gives the order that a Tier's row needs.
     in_order = group.sorted()
     for child in in_order { carried.push(children[child]) }
     choice = try search.best_within(carried, @settings, price, @longest)
-    tiers.push(Tier { members: in_order.map(child => @families[family][child]), row: choice.row })
+    members = in_order.map(child => @families[family][child])
+    tiers.push(Tier { depth: groups.size - arms_below, members, row: choice.row })
     carried = [choice.branch]
   }
 
-  Hung { branch: carried[0], chains: [Chain { family, tiers: tiers.reversed() }] }
+  Hung { branch: carried[0], tiers }
 }
