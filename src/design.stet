@@ -70,29 +70,33 @@ spec fn has_round_strings(mobile: Mobile, settings: Settings) -> Bool {
   }
 }
 
-pub fn for_hierarchy(members: [Member], settings: Settings) -> Design {
-  // There's one tag for each name, and no other tag.
-  claim pieces.labels(result.mobile.parts.map(part => part.kind))
-    == members.map(member => member.label)
+// What's promised of the parts and strings of every design.
+spec fn is_well_made(design: Design, settings: Settings) -> Bool {
+  mobile = design.mobile
 
   // Each part has the shape of what it's said to be.
-  claim every part in result.mobile.parts {
-    is_shape_for(part.shape, part.kind, settings.text_size)
-  }
+  (every part in mobile.parts { is_shape_for(part.shape, part.kind, settings.text_size) })
+    // Every part hangs level, and the weight that's reported is that of the whole mobile.
+    and physics.hangs_level(mobile, settings.materials)
+    and design.weight == physics.weight_from(mobile, 0, settings.materials)
+    // However the branches turn, the gap is kept between any two parts or strings that aren't tied.
+    and physics.turns_freely(mobile, settings.gap)
+    // If there's a step, every string is a whole number of steps long.
+    and has_round_strings(mobile, settings)
+}
 
-  // Each tag hangs below its parent's, with at most an arm between them.
-  claim pieces.keeps_family(result.mobile.pieces(), members)
+// There's one tag for each name, and no other tag. Each hangs below its parent's, with only arms
+// between them.
+spec fn shows_hierarchy(mobile: Mobile, members: [Member]) -> Bool {
+  pieces.labels(mobile.parts.map(part => part.kind)) == members.map(member => member.label)
+    and pieces.keeps_family(mobile.pieces(), members)
+}
+
+pub fn for_hierarchy(members: [Member], settings: Settings) -> Design {
+  claim is_well_made(result, settings) and shows_hierarchy(result.mobile, members)
+
+  // Unlike with a bed, at most one arm comes between a tag and its parent's.
   claim pieces.has_no_tiers(result.mobile.pieces())
-
-  // Every part hangs level, and the weight that's reported is that of the whole mobile.
-  claim physics.hangs_level(result.mobile, settings.materials)
-  claim result.weight == physics.weight_from(result.mobile, 0, settings.materials)
-
-  // However the branches turn, the gap is kept between any two parts or strings that aren't tied.
-  claim physics.turns_freely(result.mobile, settings.gap)
-
-  // If there's a step, every string is a whole number of steps long.
-  claim has_round_strings(result.mobile, settings)
 
   all_pieces = pieces.for_hierarchy(members)
   finish(all_pieces, most_compact(all_pieces, settings), settings)
@@ -102,22 +106,9 @@ pub data TagTooLarge { line: Int, width: Int, height: Int }
 
 // The same mobile if all its parts fit the bed, and otherwise one whose arms are short enough.
 pub fn for_bed(members: [Member], settings: Settings, bed: Bed) -> Design {
-  // All that's claimed above holds here too, except that arms may hang from arms.
   claim if succeeds {
-    pieces.labels(result.mobile.parts.map(part => part.kind)) == members.map(member => member.label)
-      and every part in result.mobile.parts {
-        is_shape_for(part.shape, part.kind, settings.text_size)
-      }
+    is_well_made(result, settings) and shows_hierarchy(result.mobile, members)
   }
-
-  claim if succeeds { pieces.keeps_family(result.mobile.pieces(), members) }
-  claim if succeeds {
-    physics.hangs_level(result.mobile, settings.materials)
-      and result.weight == physics.weight_from(result.mobile, 0, settings.materials)
-  }
-
-  claim if succeeds { physics.turns_freely(result.mobile, settings.gap) }
-  claim if succeeds { has_round_strings(result.mobile, settings) }
 
   families = hierarchy.families(members)
   for at, member in members {
@@ -139,16 +130,11 @@ fn finish(all_pieces: [Piece], layout: Layout, settings: Settings) -> Design {
   proved require pieces.is_tree(all_pieces) and is_laid_out(layout.fittings, all_pieces, settings)
   proved require layout.whole == layout.fittings[0].branch
   proved require are_shaped(layout.fittings, all_pieces, settings.text_size)
+  claim is_well_made(result, settings)
+
+  // The parts are just these pieces. It's for the caller to show that those suit the hierarchy.
   claim result.mobile.parts.map(part => part.kind) == all_pieces.map(piece => piece.kind)
   claim result.mobile.pieces() == all_pieces
-  claim every part in result.mobile.parts {
-    is_shape_for(part.shape, part.kind, settings.text_size)
-  }
-
-  claim physics.hangs_level(result.mobile, settings.materials)
-  claim result.weight == physics.weight_from(result.mobile, 0, settings.materials)
-  claim physics.turns_freely(result.mobile, settings.gap)
-  claim has_round_strings(result.mobile, settings)
 
   mobile = assemble(all_pieces, layout.fittings)
   proof level_from(mobile, layout.fittings, all_pieces, settings, 0)
