@@ -37,6 +37,10 @@ test "the example prints what README.md says" with scenarios {
   })
 }
 
+test "README.md shows the outline that its examples run" {
+  expect readme.contains(family_example.utf8_lossy().lines().map(line => "    {line}\n").join(""))
+}
+
 // The drawings
 
 test "the parts have each name once, and each string number twice" with scenarios {
